@@ -1,0 +1,143 @@
+// One day at the market. Nothing outside this file can change a board or the purse, and in here
+// only `accept` and `walk_on` do.
+import ./coins { Currency, Exchange, Purse, exchange, opening_purse }
+import ./news { News }
+import ./stalls { Board, Quote, Stall, Worth, opening_worth, stall_count }
+
+pub const lap_count = 4
+pub const closing_stop = lap_count * stall_count
+
+pub type Stop = Int where 0 <= it <= closing_stop
+
+pub data Trade { key stop: Stop, exchange: Exchange }
+
+pub fn stall_at(stop: Stop) -> Stall { Stall.all[stop % stall_count] }
+
+// Whether each trade paid exactly the purse that the one before it left.
+pub spec fn is_unbroken(trades: [Trade]) -> Bool {
+  every i in 0..trades.size { trades[i].exchange.paid == purse_before(trades, i) }
+}
+
+pub spec fn purse_before(trades: [Trade], count: Int) -> Purse {
+  if count == 0 { opening_purse } else { trades[count - 1].exchange.received }
+}
+
+pub type Market {
+  // All of the day's news, including what hasn't landed yet.
+  pub readonly news: List<News>,
+  pub readonly boards: List<Board>,
+  pub readonly stop: Stop = 0,
+  pub readonly purse: Purse = opening_purse,
+  pub readonly trades: List<Trade> = [],
+}
+  claim @boards.size == stall_count
+  claim every i in 0..stall_count { @boards[i].stall == Stall.all[i] }
+  // No coin comes or goes except by a trade that's on record.
+  claim is_unbroken(@trades) and @purse == purse_before(@trades, @trades.size)
+
+pub fn Market.new(news: [News]) -> Market {
+  claim result.stop == 0 and result.trades.is_empty()
+
+  Market { news, boards: Stall.all.map(stall => Board(stall)) }
+}
+
+pub fn Market.is_closed(self) -> Bool { @stop == closing_stop }
+
+pub fn Market.board_at(self, stop: Stop) -> Board { @boards[stop % stall_count] }
+
+pub fn Market.has_traded_here(self) -> Bool { @trades.last()?.stop == @stop }
+
+// What the stall alongside would give for the whole purse. A changer makes one deal a visit.
+pub fn Market.offer(self) -> Exchange? {
+  spec quote = @board_at(@stop).quote(@purse.currency)
+  claim if result is some(offer) {
+    offer.paid == @purse and offer.rate == quote?.rate and offer.received.currency == quote?.gives
+  }
+
+  claim (result is not none)
+    == (not @is_closed() and not @has_traded_here() and @purse.coins * (quote?.rate else 0) >= 100)
+
+  if @is_closed() or @has_traded_here() { return none }
+  line = try @board_at(@stop).quote(@purse.currency)
+  exchange(@purse, line.rate, line.gives)
+}
+
+// Makes the trade that the player was shown, provided that it still stands.
+pub fn Market.accept(edit self, shown: Exchange) -> Bool {
+  spec here = (old @stop) % stall_count
+  claim result == (old @offer() == shown)
+  claim if not result { identical(self, old self) }
+  claim if result { @purse == shown.received }
+  claim if result {
+    @trades == old @trades + [Trade { stop: @stop, exchange: shown }]
+  }
+
+  claim @stop == old @stop and @news == old @news
+
+  // This changer lowers the rate that was taken, and nobody else touches a board.
+  claim if result {
+    (@boards[here].quote(shown.paid.currency)?.rate else shown.rate) < shown.rate
+  }
+
+  claim every i in 0..stall_count { i == here or @boards[i] == (old @boards)[i] }
+
+  // A second press can't swap the purse straight back.
+  claim if result { @offer() is none }
+
+  if @offer() != shown { return false }
+  @boards[@stop % stall_count].mark_down(@purse.currency)
+  @purse = shown.received
+  @trades.push(Trade { stop: @stop, exchange: shown })
+  true
+}
+
+// Moves the player on to the next stall, and the runners on with their news.
+pub fn Market.walk_on(edit self) {
+  claim @stop == min(old @stop + 1, closing_stop)
+  claim @purse == old @purse and @trades == old @trades and @news == old @news
+
+  // A board changes only at the moment when news of one of its currencies reaches it.
+  claim every i in 0..stall_count {
+    @boards[i] == (old @boards)[i] or any item in @news {
+      item.concerns(Stall.all[i]) and item.reaches(Stall.all[i]) == @stop
+    }
+  }
+
+  if @is_closed() { return }
+  next = @stop + 1
+  @boards = @boards.map(board => after_news(board, @news, next))
+  @stop = next
+}
+
+fn after_news(board: Board, news: [News], stop: Stop) -> Board {
+  claim result.stall == board.stall
+  claim result == board or any item in news {
+    item.concerns(board.stall) and item.reaches(board.stall) == stop
+  }
+
+  var revised = board
+  for item in news {
+    if item.reaches(board.stall) == stop { revised.hear(item.currency, item.worth) }
+  }
+
+  revised
+}
+
+pub fn Market.landed_news(self) -> List<News> { @news.filter(item => item.lands <= @stop) }
+
+// The news that this stall has yet to hear.
+pub fn Market.unheard(self, stall: Stall) -> List<News> {
+  @news.filter(item => item.is_on_its_way(stall, @stop))
+}
+
+// What a currency is worth by the latest word at the harbor.
+pub fn Market.worth(self, currency: Currency) -> Worth {
+  latest = @news.last_where(item => item.currency == currency and item.lands <= @stop)
+  latest?.worth else opening_worth(currency)
+}
+
+// How much better than the harbor's price a rate is, to the nearest percent.
+pub fn Market.edge(self, quote: Quote) -> Int {
+  given = @worth(quote.takes)
+  (2 * quote.rate * @worth(quote.gives) + given) / (2 * given) - 100
+}

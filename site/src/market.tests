@@ -1,0 +1,57 @@
+import ./helpers { gulls_rise, played }
+
+test "Gulls bought before the news sell for more after it" {
+  // Idris gives 1.22 Gulls a Sun at stop 5, and then 0.98 Suns a Gull at stop 15.
+  market = played([gulls_rise], [5, 15])
+  expect market.trades.map(trade => trade.exchange.received.text()) == ["122 Gulls", "119 Suns"]
+}
+
+test "news reaches the stalls one after another, and only those that it concerns rechalk" {
+  var market = Market([gulls_rise]), rechalked = List<(Int, Stall)>()
+  while not market.is_closed() {
+    before = copy market.boards
+    market.walk_on()
+    for i, board in market.boards {
+      if board != before[i] { rechalked.push((market.stop, board.stall)) }
+    }
+  }
+
+  expect rechalked == [(5, :bram), (7, :yusra), (9, :petra), (11, :idris)]
+}
+
+test "an offer from an earlier stall is refused" {
+  var market = played([], [], until: 4)
+  nells = market.offer() else panic("Nell takes Suns")
+  market.walk_on()
+  expect not market.accept(nells)
+  expect market.purse == opening_purse
+}
+
+test "a stall that hasn't heard has an edge, until it hears" {
+  early = played([gulls_rise], [], until: 10)
+  expect early.unheard(:idris) == [gulls_rise] and early.unheard(:petra).is_empty()
+  expect early.board_at(5).quotes().map(quote => early.edge(quote)) == [22, -22]
+
+  late = played([gulls_rise], [], until: 11)
+  expect late.unheard(:idris).is_empty()
+  expect late.board_at(5).quotes().map(quote => late.edge(quote)) == [-2, -2]
+}
+
+test "the harbor doesn't know news before it lands" {
+  market = Market([gulls_rise])
+  expect market.worth(:gull) == 80 and market.landed_news().is_empty()
+  expect market.unheard(:idris).is_empty()
+}
+
+test "without news, no way of trading makes money" (presses: [Bool; 40]) {
+  market = played([], List.filled_by(40, stop => stop).filter(stop => presses[stop]))
+  for trade in market.trades {
+    expect not trade.exchange.received.is_home() or trade.exchange.received.coins < 100
+  }
+}
+
+test "nothing is on offer after the closing bell" {
+  var market = played([], [])
+  market.walk_on()
+  expect market.is_closed() and market.offer() is none
+}

@@ -1,0 +1,26 @@
+// News from the harbor. Time is counted in stops, and a stop is how long the player takes to pass
+// one stall.
+import ./coins { Currency }
+import ./stalls { Stall, Worth }
+
+// Runners carry the news both ways around the square, at half the player's pace.
+pub const stops_per_stall = 2
+
+// At the stop `lands`, a ship brings word that a currency has a new worth.
+pub data News { key lands: u8, currency: Currency, was: Worth, worth: Worth, headline: Text = "" }
+
+// The stop at which a runner gets to this stall.
+pub fn News.reaches(self, stall: Stall) -> Int {
+  claim result > @lands
+
+  Int(@lands) + stops_per_stall * stall.distance()
+}
+
+pub fn News.concerns(self, stall: Stall) -> Bool {
+  stall.first == @currency or stall.second == @currency
+}
+
+// Whether the harbor knows something that this stall should, and doesn't yet.
+pub fn News.is_on_its_way(self, stall: Stall, stop: Int) -> Bool {
+  @concerns(stall) and @lands <= stop < @reaches(stall)
+}
