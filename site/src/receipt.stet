@@ -1,0 +1,96 @@
+// The day's trades, sorted into loops. A loop ends in the currency that it began with.
+import ./coins { Purse, opening_purse }
+import ./market { Market, Trade, is_unbroken, purse_before }
+
+// The trades from position `first` to `last`, including both.
+pub data Loop { key first: Size, last: Size, start: Purse, end: Purse }
+  where first <= last and start.currency == end.currency
+
+pub fn Loop.gain(self) -> Int { @end.coins - @start.coins }
+
+pub type Receipt {
+  pub readonly trades: List<Trade>,
+  // Each trip out of Suns and back.
+  pub readonly loops: List<Loop>,
+  // The trades from this position on never got back to Suns.
+  pub readonly open_from: Size,
+  pub readonly total: Purse,
+}
+
+pub fn Receipt.new(market: Market) -> Receipt {
+  claim result.trades == market.trades
+  claim result.total == market.purse
+
+  // The loops' gains and losses account for every Sun.
+  claim if market.purse.is_home() {
+    opening_purse.coins + result.loops.sum(it => it.gain()) == market.purse.coins
+  }
+
+  claim market.purse.is_home() == (result.open_from == market.trades.size)
+
+  // No return to Suns is left off, and no loop's figures are made up.
+  claim result.loops.map(it => it.end)
+    == market.trades.map(trade => trade.exchange.received).filter(purse => purse.is_home())
+  claim every it in result.loops { is_true_of(it, market.trades) }
+
+  (loops, open_from) = home_loops(market.trades)
+  Receipt { trades: market.trades, loops, open_from, total: replay(market.trades) }
+}
+
+spec fn is_true_of(found: Loop, trades: [Trade]) -> Bool {
+  found.last < trades.size
+    and found.start == trades[found.first].exchange.paid
+    and found.end == trades[found.last].exchange.received
+}
+
+// Works the purse out again from the opening one and the rates, as someone checking the receipt
+// would. It doesn't look at how many coins any trade says that it gave.
+fn replay(trades: [Trade]) -> Purse {
+  proved require is_unbroken(trades)
+  claim result == purse_before(trades, trades.size)
+
+  var purse = opening_purse
+  for trade in trades {
+    coins = purse.coins * trade.exchange.rate / 100
+    purse = Purse { currency: trade.exchange.received.currency, coins }
+  }
+
+  purse
+}
+
+fn home_loops(trades: [Trade]) -> (List<Loop>, Size) {
+  var loops = List<Loop>(), first: Size = 0, start = opening_purse
+  for last, trade in trades {
+    invariant start.coins == opening_purse.coins + loops.sum(it => it.gain())
+
+    end = trade.exchange.received
+    if end.is_home() {
+      loops.push(Loop { first, last, start, end })
+      (first, start) = (last + 1, end)
+    }
+  }
+
+  (loops, first)
+}
+
+// The loops that close away from home, as when Gulls become Ferns and then Gulls again. Once one
+// has closed, the currencies inside it are forgotten, so two loops may nest but never cross.
+pub fn side_loops(trades: [Trade]) -> List<Loop> {
+  claim every it in result { is_true_of(it, trades) }
+
+  var loops = List<Loop>(), trail = List<Size>()
+  for last, trade in trades {
+    trail.push(last)
+    end = trade.exchange.received
+    depth =
+      trail.find_where(step => trades[step].exchange.paid.currency == end.currency) else continue
+    first = trail[depth]
+    if not end.is_home() {
+      loops.push(Loop { first, last, start: trades[first].exchange.paid, end })
+    }
+
+    trail.truncate(depth)
+  }
+
+  loops
+}
