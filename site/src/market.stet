@@ -125,6 +125,9 @@ fn after_news(board: Board, news: [News], stop: Stop) -> Board {
 
 pub fn Market.landed_news(self) -> List<News> { @news.filter(item => item.lands <= @stop) }
 
+// The same market, as it would go on if no more ships came in.
+pub fn Market.as_known(self) -> Market { Market { ..self, news: @landed_news() } }
+
 // The news that this stall has yet to hear.
 pub fn Market.unheard(self, stall: Stall) -> List<News> {
   @news.filter(item => item.is_on_its_way(stall, @stop))

@@ -1,0 +1,50 @@
+// A rival to measure the player against. The old hand plays by the same rules, and knows only the
+// news that has landed.
+import ./coins { Currency, Exchange }
+import ./market { Market }
+import ./news { News }
+import ./stalls { Board }
+
+// The offer alongside, if taking it leads to more Suns at the bell than walking past does.
+pub fn choice(market: Market) -> Exchange? {
+  offer = try market.offer()
+  prospects = suns_per_coin(boards_ahead(market))
+  taken = F64(offer.received.coins) * prospects[Int(offer.received.currency)]
+  kept = F64(offer.paid.coins) * prospects[Int(offer.paid.currency)]
+  if taken > kept { offer } else { none }
+}
+
+// Each board that's still to come, as it will read when the walker gets there.
+fn boards_ahead(market: Market) -> List<Board> {
+  var future = market.as_known(), boards = List<Board>()
+  loop {
+    future.walk_on()
+    if future.is_closed() { return boards }
+    boards.push(future.board_at(future.stop))
+  }
+}
+
+// The most Suns that one coin of each currency can become along these boards. It works back from
+// the bell, when only Suns count.
+fn suns_per_coin(boards: [Board]) -> List<F64> {
+  var best = Currency.all.map(currency => if currency == :sun { 1.0 } else { 0.0 })
+  for board in reverse boards {
+    later = copy best
+    for quote in board.quotes() {
+      traded = F64(quote.rate) / 100.0 * later[Int(quote.gives)]
+      best[Int(quote.takes)] = max(later[Int(quote.takes)], traded)
+    }
+  }
+
+  best
+}
+
+pub fn play(news: [News]) -> Market {
+  var market = Market(news)
+  while not market.is_closed() {
+    if choice(market) is some(offer) { _ = market.accept(offer) }
+    market.walk_on()
+  }
+
+  market
+}
