@@ -1,0 +1,72 @@
+// The walk in real time. The market moves a whole stop at a time, and this fills in between.
+import ./coins { Exchange }
+import ./market { Market }
+import ./news { News }
+
+pub table Pace | label: Str | seconds_per_stop: F64 {
+  browse       | "Browse"   | 1.6
+  stroll       | "Stroll"   | 3.2
+  brisk        | "Brisk"    | 1.8
+}
+
+// Each stop begins with open ground, where a press does nothing. That catches a press that was
+// meant for the stall before, and gives time to read a board that has just been rechalked.
+pub const open_ground = 0.3
+
+// The walker is level with the middle of the stall here.
+pub const counter = 0.65
+
+const hurried_seconds_per_stop = 0.5
+
+pub type Stroll {
+  pub readonly market: Market,
+  // How much of this stop has passed, from 0 to 1.
+  pub readonly stride: F64 = 0.0,
+  // The walker hurries until alongside this stop.
+  hurry_to: Int = -1,
+}
+
+pub fn Stroll.new(news: [News]) -> Stroll { Stroll { market: Market(news) } }
+
+pub fn Stroll.is_alongside(self) -> Bool { @stride >= open_ground and not @market.is_closed() }
+
+// The time of day, in stops.
+pub fn Stroll.time(self) -> F64 { F64(@market.stop) + @stride }
+
+// At a browsing pace, the walker waits at every stall until told to walk on.
+pub fn Stroll.is_waiting(self, pace: Pace) -> Bool {
+  pace == :browse and @stride >= counter and @hurry_to <= @market.stop
+}
+
+pub fn Stroll.advance(edit self, seconds: F64, pace: Pace) {
+  claim @market.purse == old @market.purse and @market.trades == old @market.trades
+
+  // However long a frame takes, no stall is skipped, and no board changes within a stop.
+  claim @market.stop == old @market.stop + 1 or identical(@market, old @market)
+
+  if @market.is_closed() or @is_waiting(pace) { return }
+  @stride += seconds / @seconds_per_stop(pace)
+  if @stride >= 1.0 {
+    @market.walk_on()
+    @stride = 0.0
+  }
+}
+
+fn Stroll.seconds_per_stop(self, pace: Pace) -> F64 {
+  is_hurrying = @hurry_to > @market.stop or (@hurry_to == @market.stop and not @is_alongside())
+  if is_hurrying { hurried_seconds_per_stop } else { pace.seconds_per_stop }
+}
+
+// Hurries to the next stall. From open ground that's the one just ahead, so it can't be missed.
+pub fn Stroll.hurry(edit self) {
+  claim identical(@market, old @market)
+
+  @hurry_to = @market.stop + (if @is_alongside() { 1 } else { 0 })
+}
+
+pub fn Stroll.press(edit self, shown: Exchange) -> Bool {
+  claim result == (old @is_alongside() and old @market.offer() == shown)
+  claim if result { @market.purse == shown.received } else { identical(self, old self) }
+
+  @is_alongside() and @market.accept(shown)
+}
