@@ -20,6 +20,9 @@ pub fn Day.new(number: DayNumber) -> Day {
   var rng = random.new(number)
   loop {
     news = draw_news(edit rng)
+
+    // A fall is no use to someone who holds Suns, so a day opens with a rise.
+    if news[0].worth < news[0].was { continue }
     receipt = Receipt(old_hand.play(news))
     if is_lively(receipt) { return Day { number, news, par: receipt.total.coins } }
   }
