@@ -1,6 +1,6 @@
 @import "stet/look";
 
-@palette { color: #e9b43c; gray: warm }
+@palette { color: #e9b43c; gray: cool }
 
 :root {
   --font-heading: "Iowan Old Style", "Palatino Linotype", Palatino, Georgia, "Liberation Serif", serif;
@@ -13,6 +13,7 @@
 }
 
 body { background: var(--night) }
+p, h1, h2, h3, ol, ul, figure { margin: 0 }
 
 /* An element with a currency's name as its class gets that currency's color. */
 .sun { --coin: #f7c540 }

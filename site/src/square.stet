@@ -1,19 +1,18 @@
 // The picture of the market square.
+import ./game
 import ./layout
 import ./market { stall_at }
 import ./scenery { Scenery }
 import ./stall_art { StallArt }
-import ./stalls { Stall }
-import ./stroll { Stroll }
+import ./walker { Walker }
 
-pub view Square(walk: Stroll) {
-  live market = walk.market
-  live current: Stall? = if walk.is_alongside() { stall_at(walk.market.stop) } else { none }
-
+pub view Square() {
   <svg viewBox="0 0 {layout.width} {layout.height}" role="group" aria-label="The market square">
     <Scenery/>
-    for i, board in @market.boards key i {
-      <StallArt market={@market} board={board} is_current={@current == board.stall}/>
+    for i, board in game.market.boards key i {
+      is_current = game.is_alongside and board.stall == stall_at(game.market.stop)
+      <StallArt market={game.market} board={board} is_current={is_current}/>
     }
+    <Walker walk={game.walk}/>
   </svg>
 }

@@ -1,0 +1,16 @@
+main {
+  display: grid;
+  grid-template: "stage header" auto "stage panel" minmax(0, 1fr) / minmax(0, 1fr) 23.5rem;
+  height: 100dvh;
+  background: var(--night);
+  color: var(--chalk);
+}
+
+header { grid-area: header; display: flex; align-items: center; padding: 1rem 1.25rem .5rem }
+h1 { margin-right: auto; font-size: 1.25rem; font-style: italic }
+
+.stage { grid-area: stage; position: relative; min-height: 0 }
+.resume { position: absolute; top: 57%; left: 50%; translate: -50% -50%; padding: 1rem 2.5rem; font-size: 1.2rem; box-shadow: 0 6px 30px #0008 }
+
+.panel { grid-area: panel; display: flex; flex-direction: column; gap: 1rem; padding: .5rem 1.25rem 1rem; overflow-y: auto }
+.paces { display: flex; justify-content: space-between; gap: .5rem; margin-top: auto }

@@ -1,0 +1,21 @@
+.offer { padding: .9rem 1rem 1rem; border: 4px solid #7a4f2b; border-radius: 10px; background: var(--slate); color: var(--chalk); transition: border-color .15s }
+.offer.open { border-color: #f7d774 }
+
+/* The height is fixed, so that the buttons never move under a finger. */
+.terms { display: flex; flex-direction: column; gap: .2rem; height: 7.6rem }
+h2 { font-size: 1.1rem; font-style: italic; color: var(--faint-chalk) }
+.open h2 { color: #f7d774 }
+.swap { display: flex; align-items: center; justify-content: space-between; font-size: 1.2rem; font-weight: 700; white-space: nowrap }
+.amount { display: inline-flex; align-items: center; gap: .3em }
+.arrow { color: var(--faint-chalk) }
+.rounding { font-size: .85rem; color: var(--faint-chalk); font-variant-numeric: tabular-nums }
+.verdict { margin-top: auto; color: var(--faint-chalk) }
+.verdict strong { font-size: 1.15rem }
+.verdict.good { color: var(--gain) }
+.verdict.bad { color: var(--loss) }
+
+.time-left { height: 4px; margin: .6rem 0; border-radius: 2px; background: #ffffff22 }
+.open .time-left { background: #f7d774 }
+.buttons { display: grid; grid-template-columns: 3fr 2fr; gap: .5rem }
+.buttons button { min-height: 3rem; touch-action: manipulation }
+.trade { font-size: 1.15rem; font-weight: 700 }

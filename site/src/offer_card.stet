@@ -1,0 +1,105 @@
+// The offer alongside, with its rounding, and the button that accepts it.
+import ./coin_art { CoinIcon }
+import ./coins { Exchange, Purse, decimal, signed }
+import ./game
+import ./market { Market, closing_stop, stall_at }
+import ./stroll { open_ground }
+
+pub view OfferCard() {
+  live market = game.market
+  live changer = stall_at(@market.stop).changer
+  live time_left = min(1.0, (1.0 - game.walk.stride) / (1.0 - open_ground))
+
+  <section class="offer" class.open={game.can_trade} aria-label="The offer">
+    <div class="terms" aria-live={if game.pace == :browse { "polite" } else { "off" }}>
+      if @market.offer() is some(offer) {
+        <h2>
+          if game.is_alongside { "{@changer} offers" } else { "Coming up: {@changer}" }
+        </h2>
+        <Swap exchange={offer}/>
+        <Edge market={@market}/>
+      } else if @market.has_traded_here() and @market.trades.last() is some(trade) {
+        <h2>"Traded with {@changer}"</h2>
+        <Swap exchange={trade.exchange}/>
+        <Revision market={@market} exchange={trade.exchange}/>
+      } else {
+        <h2>"Passing {@changer}"</h2>
+        <NoOffer market={@market}/>
+      }
+    </div>
+    <div class="time-left" style.width="{(100.0 * @time_left).round_to(1)}%"></div>
+    <div class="buttons">
+      // Each stall has a button of its own, so a click that begins at one can't end at the next.
+      <TradeButton key={@market.stop} offer={@market.offer()}/>
+      <button disabled={game.phase != :walking} on.click={game.hurry()}>"Walk on"</button>
+    </div>
+  </section>
+}
+
+view TradeButton(offer: Exchange?) {
+  <button
+    class="primary trade"
+    disabled={not game.can_trade}
+    on.click={if offer is some(shown) { game.trade(shown) }}
+  >
+    "Trade"
+  </button>
+}
+
+view Swap(exchange: Exchange) {
+  <p class="swap">
+    <Amount purse={exchange.paid}/>
+    <span class="arrow">" → "</span>
+    <Amount purse={exchange.received}/>
+  </p>
+  <p class="rounding">"{exchange.sum_text()}, {rounding_words(exchange)}"</p>
+}
+
+fn rounding_words(exchange: Exchange) -> Text {
+  if exchange.shaved == 0 { return "with nothing to round" }
+  "less {decimal(exchange.shaved)} for rounding"
+}
+
+view Amount(purse: Purse) {
+  <span class="amount"><CoinIcon currency={purse.currency}/>{purse.text()}</span>
+}
+
+view Edge(market: Market) {
+  quote = market.board_at(market.stop).quote(market.purse.currency) else return
+  edge = market.edge(quote)
+
+  <p class="verdict" class.good={edge > 0} class.bad={edge < -7}>
+    <strong>"{signed(edge)}%"</strong>
+    " against the harbor price"
+  </p>
+}
+
+view Revision(market: Market, exchange: Exchange) {
+  quote = market.board_at(market.stop).quote(exchange.paid.currency) else return
+
+  <p class="verdict">"That rate is now down to {decimal(quote.rate)}."</p>
+}
+
+view NoOffer(market: Market) {
+  stall = stall_at(market.stop)
+  held = market.purse.currency
+
+  if stall.swaps(held) is some(other) {
+    <p>"Your purse wouldn't fetch one whole {other.singular} here."</p>
+  } else {
+    <p>"This stall swaps only {stall.first.plural} and {stall.second.plural}."</p>
+  }
+  <p class="verdict next">{next_taker_words(market)}</p>
+}
+
+fn next_taker_words(market: Market) -> Text {
+  held = market.purse.currency
+  for stop in market.stop + 1..closing_stop {
+    stall = stall_at(stop)
+    other = stall.swaps(held) else continue
+    away = (stop - market.stop).with_noun("stall", "stalls")
+    return "{stall.changer} gives {other.plural} for {held.plural}, {away} on."
+  }
+
+  "Nobody else takes {held.plural} before the bell."
+}

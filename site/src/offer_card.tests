@@ -1,0 +1,62 @@
+import test_tabs { css, open_tab, wait }
+import ./tabs { browse, text_of, walk_on }
+
+with test_tabs
+
+test "a trade gives what was shown in advance, and the changer revises the board" {
+  tab = browse()
+  expect text_of(tab, ".terms h2") == "Orla offers"
+  expect text_of(tab, ".amount") == "100 Suns | 78 Moons"
+  expect text_of(tab, ".rounding") == "100 × 0.78 = 78.00, with nothing to round"
+  tab.click("Trade")
+  expect text_of(tab, ".purse") == "78 Moons"
+  expect text_of(tab, ".verdict") == "That rate is now down to 0.74."
+  expect tab.attribute(css("#stall-orla .line:not(.held)"), "aria-label") == "Suns to Moons at 0.74"
+
+  walk_on(tab, 1)
+  expect text_of(tab, ".amount") == "78 Moons | 120 Gulls"
+  expect text_of(tab, ".rounding") == "78 × 1.54 = 120.12, less 0.12 for rounding"
+  tab.click("Trade")
+  expect text_of(tab, ".purse") == "120 Gulls"
+}
+
+test "a double click trades once" {
+  tab = browse()
+  tab.double_click("Trade")
+  expect text_of(tab, ".purse") == "78 Moons" and tab.is_disabled("Trade")
+}
+
+test "a stall with no use for the purse says who has" {
+  tab = browse()
+  walk_on(tab, 1)
+  expect tab.is_disabled("Trade")
+  expect text_of(tab, ".terms p")
+    == "This stall swaps only Moons and Gulls. | Nell gives Embers for Suns, 3 stalls on."
+  expect text_of(tab, ".clock span") == "Lap 1 of 4 | 39 stalls to the bell"
+}
+
+test "an offer can be read on the way, but taken only alongside" {
+  tab = open_tab("/")
+  tab.click("Start")
+  wait(500ms)
+  expect text_of(tab, ".terms h2") == "Coming up: Orla" and tab.is_disabled("Trade")
+  wait(1s)
+  expect not tab.is_disabled("Trade") and text_of(tab, ".current .name") == "Orla"
+  wait(2s)
+  expect text_of(tab, ".terms h2") == "Passing Bram"
+}
+
+test "a pause or a hidden tab stops the walk" {
+  tab = open_tab("/")
+  tab.click("Start")
+  wait(2s)
+  tab.click("Pause")
+  wait(1m)
+  expect tab.is_disabled("Trade")
+  tab.click("Resume")
+  tab.hide()
+  tab.show()
+  wait(1m)
+  tab.click("Resume")
+  expect text_of(tab, ".terms h2") == "Orla offers"
+}

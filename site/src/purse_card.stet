@@ -1,0 +1,30 @@
+// What the player holds, and how much of the day is left.
+import ./coin_art { CoinIcon }
+import ./market { Market, closing_stop, lap_count }
+import ./stalls { stall_count }
+
+pub view PurseCard(market: Market) {
+  purse = market.purse
+  lap = min(market.stop / stall_count + 1, lap_count)
+  left = closing_stop - market.stop
+
+  <section aria-label="Your purse">
+    <p class="purse"><CoinIcon currency={purse.currency}/><output>{purse.text()}</output></p>
+    <p class="worth">
+      if purse.is_home() {
+        "Home in Suns"
+      } else {
+        "About {(purse.coins * market.worth(purse.currency) / 100).with_commas()} Suns at the harbor price"
+      }
+    </p>
+    <div class="stops" aria-hidden="true">
+      for stop in 0..closing_stop {
+        <span class.past={stop <= market.stop}></span>
+      }
+    </div>
+    <p class="clock">
+      <span>"Lap {lap} of {lap_count}"</span>
+      <span>"{left.with_noun("stall", "stalls")} to the bell"</span>
+    </p>
+  </section>
+}

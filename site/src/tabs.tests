@@ -1,0 +1,21 @@
+// Steps that the page tests share.
+import test_tabs { BrowserTab, css, open_tab, wait }
+
+// Opens day 1 at a browsing pace, and waits at the first stall.
+pub fn browse() -> BrowserTab {
+  tab = open_tab("/")
+  tab.set_frame_rate(10)
+  tab.click("Browse")
+  tab.click("Start")
+  wait(2s)
+  tab
+}
+
+pub fn walk_on(tab: BrowserTab, stalls: Int) {
+  for _ in 0..stalls {
+    tab.click("Walk on")
+    wait(1.5s)
+  }
+}
+
+pub fn text_of(tab: BrowserTab, selector: Str) -> Text { tab.texts(css(selector)).join(" | ") }
