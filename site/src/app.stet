@@ -1,4 +1,5 @@
 import ./game
+import ./news_list { NewsList }
 import ./offer_card { OfferCard }
 import ./purse_card { PurseCard }
 import ./square { Square }
@@ -19,6 +20,7 @@ view Page() {
         :walking | :paused => {
           <PurseCard market={game.market}/>
           <OfferCard/>
+          <NewsList market={game.market}/>
         }
       }
       <Paces/>

@@ -22,7 +22,7 @@ pub fn Day.new(number: DayNumber) -> Day {
     news = draw_news(edit rng)
 
     // A fall is no use to someone who holds Suns, so a day opens with a rise.
-    if news[0].worth < news[0].was { continue }
+    if not news[0].is_rise() { continue }
     receipt = Receipt(old_hand.play(news))
     if is_lively(receipt) { return Day { number, news, par: receipt.total.coins } }
   }
@@ -46,7 +46,7 @@ fn draw_news(edit rng: random.Rng) -> List<News> {
     earlier = news.filter(item => item.currency == currency)
     was = earlier.last()?.worth else opening_worth(currency)
     worth = draw_worth(edit rng, was)
-    alike = earlier.count(item => (item.worth > item.was) == (worth > was))
+    alike = earlier.count(item => item.is_rise() == (worth > was))
     headline = headlines.about(currency, worth > was, first_story + alike)
     news.push(News { lands: u8(lands), currency, was, worth, headline })
     lands += 3 + rng.below(2)

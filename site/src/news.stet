@@ -9,6 +9,8 @@ pub const stops_per_stall = 2
 // At the stop `lands`, a ship brings word that a currency has a new worth.
 pub data News { key lands: u8, currency: Currency, was: Worth, worth: Worth, headline: Text = "" }
 
+pub fn News.is_rise(self) -> Bool { @worth > @was }
+
 // The stop at which a runner gets to this stall.
 pub fn News.reaches(self, stall: Stall) -> Int {
   claim result > @lands

@@ -19,3 +19,4 @@ h2 { font-size: 1.1rem; font-style: italic; color: var(--faint-chalk) }
 .buttons { display: grid; grid-template-columns: 3fr 2fr; gap: .5rem }
 .buttons button { min-height: 3rem; touch-action: manipulation }
 .trade { font-size: 1.15rem; font-weight: 700 }
+.caution { margin-top: .6rem; padding: .4rem .6rem; border-radius: 6px; background: #ffd9a0; color: #4a2500; font-size: .9rem; font-weight: 600 }

@@ -3,6 +3,7 @@ import ./coin_art { CoinIcon }
 import ./coins { Exchange, Purse, decimal, signed }
 import ./game
 import ./market { Market, closing_stop, stall_at }
+import ./outlook
 import ./stroll { open_ground }
 
 pub view OfferCard() {
@@ -32,6 +33,9 @@ pub view OfferCard() {
       // Each stall has a button of its own, so a click that begins at one can't end at the next.
       <TradeButton key={@market.stop} offer={@market.offer()}/>
       <button disabled={game.phase != :walking} on.click={game.hurry()}>"Walk on"</button>
+    </div>
+    <div role="status">
+      if outlook.warning(@market) is some(warning) { <p class="caution">{warning.words}</p> }
     </div>
   </section>
 }

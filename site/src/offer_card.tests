@@ -60,3 +60,16 @@ test "a pause or a hidden tab stops the walk" {
   tab.click("Resume")
   expect text_of(tab, ".terms h2") == "Orla offers"
 }
+
+test "the card warns before a trade, or a pass, that would strand the purse" {
+  tab = browse()
+  tab.click("Trade")
+  walk_on(tab, 36)
+  expect tab.count(css(".caution")) == 0
+  walk_on(tab, 1)
+  expect text_of(tab, ".caution") == "Careful! There's no way back to Suns after this trade."
+  walk_on(tab, 1)
+  expect text_of(tab, ".caution") == "Last chance! Trade here, or you can't get back to Suns."
+  walk_on(tab, 1)
+  expect text_of(tab, ".caution") == "There's no way back to Suns before the bell."
+}

@@ -2,6 +2,7 @@
 import ./game
 import ./layout
 import ./market { stall_at }
+import ./runners { Runner, Ship }
 import ./scenery { Scenery }
 import ./stall_art { StallArt }
 import ./walker { Walker }
@@ -12,6 +13,12 @@ pub view Square() {
     for i, board in game.market.boards key i {
       is_current = game.is_alongside and board.stall == stall_at(game.market.stop)
       <StallArt market={game.market} board={board} is_current={is_current}/>
+    }
+    for item in game.market.news {
+      age = game.walk.time() - F64(item.lands)
+      <Ship item={item} age={age}/>
+      <Runner item={item} age={age} is_clockwise={true}/>
+      <Runner item={item} age={age} is_clockwise={false}/>
     }
     <Walker walk={game.walk}/>
   </svg>

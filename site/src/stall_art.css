@@ -8,10 +8,18 @@
 .name { fill: #fff3da; font: italic 600 19px var(--font-heading) }
 .face { fill: none; stroke: #2b1a14; stroke-width: 1.6; stroke-linecap: round }
 
-.line { opacity: .72; transition: opacity .3s }
+.tag { fill: #fff3da }
+.hourglass { fill: #6b4426; stroke: #6b4426; stroke-linejoin: round }
+.countdown { fill: #3a2412; font: 700 17px var(--font-sans); text-anchor: middle }
+
+.line { opacity: .78; transition: opacity .3s }
 .line.held { opacity: 1 }
 .arrow { fill: none; stroke: var(--chalk); stroke-width: 1.6; stroke-linecap: round; stroke-linejoin: round }
-.bargain { fill: var(--gain) }
+
+/* A bargain is solid if the walker will get there in time, and only an outline if not. */
+.bargain { fill: none; stroke: var(--gain); stroke-dasharray: 3 3 }
+.lasting .bargain { fill: var(--gain); stroke: none }
 .edge { fill: #b4c4bd; font: 600 15px var(--font-sans); text-anchor: middle }
-.edge.good { fill: #0d2a18; font-weight: 700 }
+.edge.good { fill: var(--gain) }
+.lasting .edge.good { fill: #0d2a18; font-weight: 700 }
 .edge.bad { fill: var(--loss) }

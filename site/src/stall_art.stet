@@ -1,9 +1,10 @@
 // A stall, with its awning, its board and its changer.
 import ./chalk { ChalkedRate }
 import ./coin_art { Coin }
-import ./coins { decimal, signed }
+import ./coins { Currency, decimal, signed }
 import ./layout
 import ./market { Market }
+import ./outlook
 import ./stalls { Board, Quote, Stall }
 
 table looks(stall: Stall) -> (Literal, Literal, Str) {
@@ -39,6 +40,7 @@ pub view StallArt(market: Market, board: Board, is_current: Bool) {
         quote={quote}
         edge={market.edge(quote)}
         is_held={quote.takes == market.purse.currency}
+        is_lasting={outlook.beats_the_news(market, board.stall)}
         y={-16 + 33 * i}
       />
     }
@@ -46,6 +48,9 @@ pub view StallArt(market: Market, board: Board, is_current: Bool) {
     <rect class="counter" x="-92" y="40" width="184" height="30" rx="3"/>
     <text class="name" x="-40" y="62">{board.stall.changer}</text>
     <Changer stall={board.stall}/>
+    if market.unheard(board.stall).first() is some(item) {
+      <Countdown currency={item.currency} stops={item.reaches(board.stall) - market.stop}/>
+    }
   </g>
 }
 
@@ -61,10 +66,11 @@ view Awning(stall: Stall) {
   <path class="awning-shade" d="M-96-48H96"/>
 }
 
-view Line(quote: Quote, edge: Int, is_held: Bool, y: Int) {
+view Line(quote: Quote, edge: Int, is_held: Bool, is_lasting: Bool, y: Int) {
   <g
     class="line"
     class.held={is_held}
+    class.lasting={is_lasting}
     transform="translate(0 {y})"
     role="img"
     aria-label="{quote.takes.plural} to {quote.gives.plural} at {decimal(quote.rate)}"
@@ -79,6 +85,16 @@ view Line(quote: Quote, edge: Int, is_held: Bool, y: Int) {
     <text class="edge" class.good={edge > 0} class.bad={edge < -7} x="56.5" y="5.5">
       "{signed(edge)}%"
     </text>
+  </g>
+}
+
+// How many more stalls the walker will pass before this changer hears the next news.
+view Countdown(currency: Currency, stops: Int) {
+  <g role="img" aria-label="Hears of {currency.plural} in {stops.with_noun("stop", "stops")}">
+    <rect class="tag" x="22" y="43" width="66" height="24" rx="5"/>
+    <Coin currency={currency} x={35.0} y={55.0} size={0.8}/>
+    <path class="hourglass" d="M49 48h9l-9 14h9Z"/>
+    <text class="countdown" x="73" y="61">{stops}</text>
   </g>
 }
 
