@@ -2,6 +2,8 @@ import ./game
 import ./news_list { NewsList }
 import ./offer_card { OfferCard }
 import ./purse_card { PurseCard }
+import ./receipt { Receipt }
+import ./receipt_paper { ReceiptPaper }
 import ./square { Square }
 import ./stroll { Pace }
 
@@ -10,6 +12,11 @@ view Page() {
     <header><h1>"Before the Chalk Dries"</h1></header>
     <div class="stage">
       <Square/>
+      if game.phase == :closed {
+        <div class="tray" tabindex="0">
+          <ReceiptPaper receipt={Receipt(game.market)} title="Receipt for day {game.day.number}"/>
+        </div>
+      }
       if game.phase == :paused {
         <button class="primary resume" autofocus on.click={game.resume()}>"Resume"</button>
       }

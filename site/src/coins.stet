@@ -8,6 +8,10 @@ pub table Currency | singular: Str | plural: Str {
   ember            | "Ember"       | "Embers"
 }
 
+pub fn Currency.noun(self, coins: Int) -> Text {
+  if coins.abs() == 1 { @singular } else { @plural }
+}
+
 // A purse holds whole coins of one currency, and is never empty.
 pub data Purse { currency: Currency, coins: Int } where coins >= 1
 
@@ -15,9 +19,7 @@ pub const opening_purse = Purse { currency: :sun, coins: 100 }
 
 pub fn Purse.is_home(self) -> Bool { @currency == opening_purse.currency }
 
-pub fn Purse.text(self) -> Text {
-  "{@coins.with_commas()} {if @coins == 1 { @currency.singular } else { @currency.plural }}"
-}
+pub fn Purse.text(self) -> Text { "{@coins.with_commas()} {@currency.noun(@coins)}" }
 
 // What one coin fetches, in hundredths of another. A board shows both decimals, so the rate that
 // people read is the whole of the rate that's used.

@@ -2,10 +2,10 @@
 .offer.open { border-color: #f7d774 }
 
 /* The height is fixed, so that the buttons never move under a finger. */
-.terms { display: flex; flex-direction: column; gap: .2rem; height: 7.6rem }
+.terms { display: flex; flex-direction: column; gap: .2rem; height: 6.9rem }
 h2 { font-size: 1.1rem; font-style: italic; color: var(--faint-chalk) }
 .open h2 { color: #f7d774 }
-.swap { display: flex; align-items: center; justify-content: space-between; font-size: 1.2rem; font-weight: 700; white-space: nowrap }
+.swap { display: flex; align-items: center; justify-content: space-between; font-size: 1.1rem; font-weight: 700; white-space: nowrap }
 .amount { display: inline-flex; align-items: center; gap: .3em }
 .arrow { color: var(--faint-chalk) }
 .rounding { font-size: .85rem; color: var(--faint-chalk); font-variant-numeric: tabular-nums }

@@ -1,5 +1,5 @@
 // The day's trades, sorted into loops. A loop ends in the currency that it began with.
-import ./coins { Purse, opening_purse }
+import ./coins { Purse, opening_purse, signed }
 import ./market { Market, Trade, is_unbroken, purse_before }
 
 // The trades from position `first` to `last`, including both.
@@ -7,6 +7,8 @@ pub data Loop { key first: Size, last: Size, start: Purse, end: Purse }
   where first <= last and start.currency == end.currency
 
 pub fn Loop.gain(self) -> Int { @end.coins - @start.coins }
+
+pub fn Loop.gain_text(self) -> Text { "{signed(@gain())} {@end.currency.noun(@gain())}" }
 
 pub type Receipt {
   pub readonly trades: List<Trade>,

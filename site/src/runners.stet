@@ -15,7 +15,7 @@ pub view Ship(item: News, age: F64) {
 
   // It slows as it nears the pier, and shows its flag only once it's there.
   share = age / crossing
-  spot = Point { x: center.x + 700.0 * share * share.abs(), y: 58.0 }
+  spot = Point { x: center.x + 390.0 * share * share.abs(), y: 58.0 }
 
   <g
     class="ship"

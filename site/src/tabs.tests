@@ -19,3 +19,11 @@ pub fn walk_on(tab: BrowserTab, stalls: Int) {
 }
 
 pub fn text_of(tab: BrowserTab, selector: Str) -> Text { tab.texts(css(selector)).join(" | ") }
+
+// Walks from the first stall to the bell, and trades at these stops.
+pub fn finish_day(tab: BrowserTab, presses: [Int]) {
+  for stop in 0..40 {
+    if presses.has(stop) { tab.click("Trade") }
+    walk_on(tab, 1)
+  }
+}

@@ -1,0 +1,9 @@
+.rim { fill: #34494a; stroke: #b3a184; stroke-width: 7 }
+.drawing { color: var(--chalk) }
+.gained { color: var(--gain) }
+.lost { color: var(--loss) }
+.outcome { animation: stamp .45s ease-out }
+.outcome rect { fill: currentColor }
+.outcome text { fill: #16262b; font: 700 19px var(--font-sans); text-anchor: middle }
+
+@keyframes stamp { from { opacity: 0; scale: 2.5 } }

@@ -1,0 +1,85 @@
+// The receipt. It has every trade's sum, so that the final purse can be checked by hand.
+import ./coin_art { CoinIcon }
+import ./coins { Purse, opening_purse }
+import ./loop_art { LoopArt }
+import ./market { Trade, stall_at }
+import ./receipt { Loop, Receipt, side_loops }
+
+pub view ReceiptPaper(receipt: Receipt, title: Str) {
+  asides = side_loops(receipt.trades)
+
+  <article class="receipt" aria-label="Receipt">
+    <h2>{title}</h2>
+    <Balance label="Opening purse" purse={opening_purse}/>
+    if receipt.trades.is_empty() {
+      <p class="nothing">"No trades were made, so there are no loops to draw."</p>
+    }
+    for i, trip in receipt.loops {
+      <section class="loop" class.gained={trip.gain() > 0} class.lost={trip.gain() < 0}>
+        <h3><span>"Loop {i + 1}"</span><strong>{trip.gain_text()}</strong></h3>
+        <Stretch trades={receipt.trades} from={trip.first} to={trip.last + 1} asides={asides}/>
+      </section>
+    }
+    if receipt.open_from < receipt.trades.size {
+      <section class="loop unclosed">
+        <h3><span>"Left open"</span><strong>"Never back in Suns"</strong></h3>
+        <Stretch
+          trades={receipt.trades}
+          from={receipt.open_from}
+          to={receipt.trades.size}
+          asides={asides}
+        />
+      </section>
+    }
+    <Balance label="Final purse" purse={receipt.total}/>
+  </article>
+}
+
+view Balance(label: Str, purse: Purse) {
+  <p class="balance">
+    <span>{label}</span>
+    <strong><CoinIcon currency={purse.currency}/>" {purse.text()}"</strong>
+  </p>
+}
+
+// The trades from position `from` up to `to`, with any side loops that closed among them.
+view Stretch(trades: List<Trade>, from: Size, to: Size, asides: List<Loop>) {
+  <Drawing trades={trades[from..to]} first={from}/>
+  <div>
+    <ol start={from + 1}>
+      for trade in trades[from..to] {
+        <li>
+          <span class="changer">{stall_at(trade.stop).changer}</span>
+          <span class="sum">{trade.exchange.sum_text()}</span>
+          <span class="got">
+            <CoinIcon currency={trade.exchange.received.currency}/>
+            {trade.exchange.received.text()}
+          </span>
+        </li>
+      }
+    </ol>
+    for aside in asides if from <= aside.first < to { <SideLoop trades={trades} aside={aside}/> }
+  </div>
+}
+
+view SideLoop(trades: List<Trade>, aside: Loop) {
+  <div class="side-loop" class.gained={aside.gain() > 0} class.lost={aside.gain() < 0}>
+    <Drawing trades={trades[aside.first..aside.last + 1]} first={aside.first} is_numbered={false}/>
+    <p>
+      "Side loop, trades {aside.first + 1} to {aside.last + 1}: "
+      <strong>{aside.gain_text()}</strong>
+    </p>
+  </div>
+}
+
+view Drawing(trades: List<Trade>, first: Int, is_numbered: Bool = true) {
+  <svg viewBox="-100 -100 200 190" role="img" aria-label={route_words(trades)}>
+    <LoopArt trades={trades} first={first} is_numbered={is_numbered}/>
+  </svg>
+}
+
+fn route_words(trades: [Trade]) -> Text {
+  start = trades.first() else return ""
+  rest = trades.map(trade => trade.exchange.received.currency.plural)
+  "{start.exchange.paid.currency.plural} to {rest.join(" to ")}"
+}

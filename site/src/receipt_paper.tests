@@ -1,0 +1,52 @@
+import test_tabs { css }
+import ./tabs { browse, finish_day, text_of, walk_on }
+
+with test_tabs
+
+test "the receipt draws each loop, and its sums lead to the final purse" {
+  tab = browse()
+  finish_day(tab, [4, 14, 15, 16, 17, 21, 25, 34, 36])
+  expect tab.texts(css(".sum")) == [
+    "100 × 0.86 = 86.00", "86 × 1.30 = 111.80", "111 × 1.22 = 135.42", "135 × 0.67 = 90.45",
+    "90 × 1.33 = 119.70", "119 × 0.86 = 102.34", "102 × 0.92 = 93.84", "93 × 0.74 = 68.82",
+    "68 × 0.87 = 59.16",
+  ]
+  expect tab.texts(css(".got")) == [
+    "86 Embers", "111 Suns", "135 Gulls", "90 Embers", "119 Moons", "102 Gulls", "93 Suns",
+    "68 Embers", "59 Gulls",
+  ]
+  expect text_of(tab, ".loop.lost .changer") == "Idris | Petra | Kofi | Bram | Idris"
+  expect text_of(tab, ".loop h3 strong") == "+11 Suns | −18 Suns | Never back in Suns"
+  expect text_of(tab, ".side-loop.lost p") == "Side loop, trades 4 to 6: −33 Gulls"
+  expect text_of(tab, ".balance strong") == "100 Suns | 59 Gulls"
+
+  expect tab.attribute(css(".loop.gained svg[role=img]"), "aria-label") == "Suns to Embers to Suns"
+  expect text_of(tab, ".loop.lost .step") == "3 | 4 | 5 | 6 | 7"
+  for i, route in ["gull-ember", "ember-moon", "moon-gull"] {
+    expect tab.attribute(css(".side-loop .trade-arrow:nth-child({i + 1})"), "data-trade") == route
+  }
+
+  expect tab.count(css(".side-loop .trade-arrow")) == 3
+  expect tab.count(css(".unclosed .trade-arrow")) == 2
+}
+
+test "the mosaic draws the loop in hand, and stamps it when it closes" {
+  tab = browse()
+  walk_on(tab, 4)
+  tab.click("Trade")
+  expect tab.attribute(css("#mosaic .trade-arrow"), "data-trade") == "sun-ember"
+  expect tab.count(css("#mosaic .outcome")) == 0
+
+  // By stop 14 Nell has heard that Embers are at 1.35, but not that they've fallen again.
+  walk_on(tab, 10)
+  tab.click("Trade")
+  expect text_of(tab, "#mosaic .gained .outcome") == "+11 Suns"
+  expect tab.count(css("#mosaic .trade-arrow")) == 2
+}
+
+test "a day without trades still gets a receipt" {
+  tab = browse()
+  finish_day(tab, [])
+  expect tab.is_visible("No trades were made, so there are no loops to draw.")
+  expect text_of(tab, ".balance strong") == "100 Suns | 100 Suns"
+}
