@@ -11,7 +11,8 @@ h1 { margin-right: auto; font-size: 1.25rem; font-style: italic }
 
 .stage { grid-area: stage; position: relative; min-height: 0 }
 .tray { position: absolute; inset: 0; display: flex; padding: 1.5rem; overflow-y: auto; background: #10202599 }
-.resume { position: absolute; top: 57%; left: 50%; translate: -50% -50%; padding: 1rem 2.5rem; font-size: 1.2rem; box-shadow: 0 6px 30px #0008 }
+.paused { position: absolute; top: 57%; left: 50%; display: grid; gap: .5rem; width: 11rem; padding: .75rem; translate: -50% -50%; border-radius: 14px; background: var(--night); box-shadow: 0 6px 30px #0008 }
 
 .panel { grid-area: panel; display: flex; flex-direction: column; gap: 1rem; padding: .5rem 1.25rem 1rem; overflow-y: auto }
-.paces { display: flex; justify-content: space-between; gap: .5rem; margin-top: auto }
+.paces { display: flex; justify-content: space-between; gap: .5rem }
+.pace-hint { margin: auto 0 -.6rem; color: var(--faint-chalk); font-size: .8rem }

@@ -1,4 +1,5 @@
 import ./game
+import ./intervals { Outcome, Welcome }
 import ./news_list { NewsList }
 import ./offer_card { OfferCard }
 import ./purse_card { PurseCard }
@@ -14,18 +15,22 @@ view Page() {
       <Square/>
       if game.phase == :closed {
         <div class="tray" tabindex="0">
-          <ReceiptPaper receipt={Receipt(game.market)} title="Receipt for day {game.day.number}"/>
+          <ReceiptPaper receipt={Receipt(game.market)} title={receipt_title()}/>
         </div>
       }
       if game.phase == :paused {
-        <button class="primary resume" autofocus on.click={game.resume()}>"Resume"</button>
+        <div class="paused">
+          <button class="primary" autofocus on.click={game.resume()}>"Resume"</button>
+          <button on.click={game.open_day(game.day.number)}>"Start over"</button>
+        </div>
       }
     </div>
     <div class="panel">
       match game.phase {
-        :welcome | :closed => <button class="primary" on.click={game.start()}>"Start"</button>
+        :welcome => <Welcome/>
+        :closed => <Outcome/>
         :walking | :paused => {
-          <PurseCard market={game.market}/>
+          <PurseCard market={game.market} day_number={game.day.number}/>
           <OfferCard/>
           <NewsList market={game.market}/>
         }
@@ -35,7 +40,12 @@ view Page() {
   </main>
 }
 
+fn receipt_title() -> Text {
+  "{if game.is_watching { "The old hand's" } else { "Your" }} receipt for day {game.day.number}"
+}
+
 view Paces() {
+  <p class="pace-hint">{game.pace.hint}</p>
   <div class="paces">
     <div class="segmented" role="group" aria-label="Pace">
       for pace in Pace.all {

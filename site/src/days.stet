@@ -28,6 +28,8 @@ pub fn Day.new(number: DayNumber) -> Day {
   }
 }
 
+pub fn Day.next(self) -> DayNumber? { DayNumber.of(@number + 1) }
+
 // On a good day the old hand starts early, goes around several loops and doubles the purse.
 fn is_lively(receipt: Receipt) -> Bool {
   receipt.total.is_home()

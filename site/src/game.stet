@@ -1,23 +1,43 @@
 // What the page knows, and everything that changes it.
+import router
 import ./coins { Exchange }
-import ./days { Day }
-import ./stroll { Pace, Stroll }
+import ./days { Day, DayNumber }
+import ./old_hand
+import ./stroll { Pace, Stroll, counter }
 
 pub type Phase = welcome | walking | paused | closed
 
-pub var day = Day(1)
+pub var day = Day(day_in_address() else 1)
 pub var walk = Stroll(@day.news)
 pub var phase = Phase.welcome
 pub var pace = Pace.stroll
 
+// This is true while the old hand walks in the player's place.
+pub var is_watching = false
+
 // The walk changes in every frame, so views that don't move follow these.
 pub live market = @walk.market
 pub live is_alongside = @walk.is_alongside()
-pub live can_trade = @phase == :walking and @is_alongside and @market.offer() is not none
 
-pub fn start() {
+pub live can_trade =
+  @phase == :walking and not @is_watching and @is_alongside and @market.offer() is not none
+
+fn day_in_address() -> DayNumber? { DayNumber.of(try router.query("day")?.to_int()) }
+
+pub fn open_day(number: DayNumber) {
+  @day = Day(number)
+  set_out(:welcome)
+  router.replace("?day={number}")
+}
+
+pub fn start() { set_out(:walking) }
+
+pub fn watch() { set_out(:walking, is_watching: true) }
+
+fn set_out(phase: Phase, is_watching: Bool = false) {
   @walk = Stroll(@day.news)
-  @phase = :walking
+  @phase = phase
+  @is_watching = is_watching
 }
 
 pub fn trade(shown: Exchange) {
@@ -46,11 +66,19 @@ task keep_walking {
     now = await Window.next_frame()
 
     // A stutter shouldn't cost the player an offer, so a long gap counts as a short one.
-    @walk.advance(min(now - last_frame, 100.0) / 1000.0, @pace)
+    step(min(now - last_frame, 100.0) / 1000.0)
     last_frame = now
   }
 
   @phase = :closed
+}
+
+fn step(seconds: F64) {
+  if @is_watching and @walk.stride >= counter and old_hand.choice(@walk.market) is some(offer) {
+    _ = @walk.press(offer)
+  }
+
+  @walk.advance(seconds, if @is_watching { :brisk } else { @pace })
 }
 
 task pause_when_away {

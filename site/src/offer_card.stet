@@ -30,12 +30,18 @@ pub view OfferCard() {
     </div>
     <div class="time-left" style.width="{(100.0 * @time_left).round_to(1)}%"></div>
     <div class="buttons">
-      // Each stall has a button of its own, so a click that begins at one can't end at the next.
-      <TradeButton key={@market.stop} offer={@market.offer()}/>
+      if game.is_watching {
+        <button on.click={game.open_day(game.day.number)}>"Stop watching"</button>
+      } else {
+        // Each stall has a button of its own, so a click that begins at one can't end at the next.
+        <TradeButton key={@market.stop} offer={@market.offer()}/>
+      }
       <button disabled={game.phase != :walking} on.click={game.hurry()}>"Walk on"</button>
     </div>
     <div role="status">
-      if outlook.warning(@market) is some(warning) { <p class="caution">{warning.words}</p> }
+      if not game.is_watching and outlook.warning(@market) is some(warning) {
+        <p class="caution">{warning.words}</p>
+      }
     </div>
   </section>
 }

@@ -32,7 +32,7 @@ test "a stall with no use for the purse says who has" {
   expect tab.is_disabled("Trade")
   expect text_of(tab, ".terms p")
     == "This stall swaps only Moons and Gulls. | Nell gives Embers for Suns, 3 stalls on."
-  expect text_of(tab, ".clock span") == "Lap 1 of 4 | 39 stalls to the bell"
+  expect text_of(tab, ".clock span") == "Day 1, lap 1 of 4 | 39 stalls to the bell"
 }
 
 test "an offer can be read on the way, but taken only alongside" {

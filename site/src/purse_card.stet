@@ -3,12 +3,12 @@ import ./coin_art { CoinIcon }
 import ./market { Market, closing_stop, lap_count }
 import ./stalls { stall_count }
 
-pub view PurseCard(market: Market) {
+pub view PurseCard(market: Market, day_number: Int) {
   purse = market.purse
   lap = min(market.stop / stall_count + 1, lap_count)
   left = closing_stop - market.stop
 
-  <section aria-label="Your purse">
+  <section aria-label="The purse">
     <p class="purse"><CoinIcon currency={purse.currency}/><output>{purse.text()}</output></p>
     <p class="worth">
       if purse.is_home() {
@@ -23,7 +23,7 @@ pub view PurseCard(market: Market) {
       }
     </div>
     <p class="clock">
-      <span>"Lap {lap} of {lap_count}"</span>
+      <span>"Day {day_number}, lap {lap} of {lap_count}"</span>
       <span>"{left.with_noun("stall", "stalls")} to the bell"</span>
     </p>
   </section>

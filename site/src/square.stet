@@ -22,6 +22,6 @@ pub view Square() {
       <Runner item={item} age={age} is_clockwise={true}/>
       <Runner item={item} age={age} is_clockwise={false}/>
     }
-    <Walker walk={game.walk}/>
+    <Walker walk={game.walk} is_old_hand={game.is_watching}/>
   </svg>
 }

@@ -3,10 +3,10 @@ import ./coins { Exchange }
 import ./market { Market }
 import ./news { News }
 
-pub table Pace | label: Str | seconds_per_stop: F64 {
-  browse       | "Browse"   | 1.6
-  stroll       | "Stroll"   | 3.2
-  brisk        | "Brisk"    | 1.8
+pub table Pace | label: Str | seconds_per_stop: F64 | hint: Str {
+  browse       | "Browse"   | 1.6                   | "You wait at each stall, for as long as you like."
+  stroll       | "Stroll"   | 3.2                   | "You pass a stall in about three seconds."
+  brisk        | "Brisk"    | 1.8                   | "You pass a stall in under two seconds."
 }
 
 // Each stop begins with open ground, where a press does nothing. That catches a press that was

@@ -1,0 +1,76 @@
+// The panel before the walk and after it.
+import icons { Icon }
+import ./coins { Purse, opening_purse }
+import ./days { Day }
+import ./game
+import ./how_to_play { HowToPlay }
+
+pub view Welcome() {
+  <HowToPlay/>
+  <Goals day={game.day}/>
+  <div class="choices">
+    <button class="primary" autofocus on.click={game.start()}>"Start"</button>
+    <button on.click={game.watch()}>"Watch the old hand"</button>
+  </div>
+}
+
+pub view Outcome() {
+  purse = game.market.purse
+
+  // The focus comes here and not to a button, which a last press of Space would set off.
+  <section class="outcome" tabindex="-1" autofocus aria-label="The closing bell">
+    if game.is_watching {
+      <h2>"The old hand's day"</h2>
+      <p>"That's {purse.text()}, with no more news than you get. Your turn."</p>
+    } else {
+      <Stars earned={game.day.stars(purse)}/>
+      <h2>{verdict(purse, game.day.par)}</h2>
+      <p>{account(purse)}</p>
+    }
+  </section>
+  <Goals day={game.day}/>
+  <div class="choices">
+    has_won = not game.is_watching and game.day.stars(purse) > 0
+    if has_won and game.day.next() is some(next) {
+      <button class="primary" on.click={game.open_day(next)}>"On to day {next}"</button>
+    }
+    <button class.primary={not has_won} on.click={game.start()}>
+      if game.is_watching { "Play this day" } else { "Try this day again" }
+    </button>
+    <button on.click={game.watch()}>"Watch the old hand"</button>
+  </div>
+}
+
+fn verdict(purse: Purse, par: Int) -> Text {
+  if not purse.is_home() { return "Caught holding {purse.currency.plural}" }
+  if purse.coins > par { return "You beat the old hand!" }
+  if purse.coins > opening_purse.coins { return "Home with a profit" }
+  if purse.coins == opening_purse.coins { "Home with what you brought" } else { "Home, but poorer" }
+}
+
+fn account(purse: Purse) -> Text {
+  if not purse.is_home() {
+    return "The bell rang on {purse.text()}, and only Suns count."
+  }
+
+  "You came with {opening_purse.text()}, and leave with {purse.text()}."
+}
+
+pub view Stars(earned: Int) {
+  <span class="stars" role="img" aria-label="{earned} of 3 stars">
+    for star in 0..3 {
+      <span class.earned={star < earned}><Icon name={icons.star}/></span>
+    }
+  </span>
+}
+
+view Goals(day: Day) {
+  <section class="goals" aria-label="Goals">
+    <ol>
+      for i, goal in day.star_goals() key i {
+        <li><Stars earned={i + 1}/><span class="goal">"{goal} Suns"</span></li>
+      }
+    </ol>
+    <p>"The old hand makes {day.par} Suns of day {day.number}."</p>
+  </section>
+}

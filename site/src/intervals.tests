@@ -1,0 +1,61 @@
+import test_tabs { css, open_tab, wait }
+import ./tabs { browse, finish_day, text_of }
+
+with test_tabs
+
+test "a profit earns a star, and leads on to the next day" {
+  tab = browse()
+  finish_day(tab, [4, 14])
+  expect text_of(tab, ".outcome h2") == "Home with a profit"
+  expect text_of(tab, ".outcome p") == "You came with 100 Suns, and leave with 111 Suns."
+  expect tab.count(css(".outcome .earned")) == 1
+  expect text_of(tab, ".goal") == "101 Suns | 135 Suns | 171 Suns"
+  tab.click("On to day 2")
+  expect tab.address() == "/?day=2"
+  tab.click("Start")
+  expect text_of(tab, ".purse") == "100 Suns"
+  expect text_of(tab, ".clock span") == "Day 2, lap 1 of 4 | 40 stalls to the bell"
+}
+
+test "a purse of the wrong coins wins nothing, however full" {
+  tab = browse()
+  finish_day(tab, [5])
+  expect text_of(tab, ".outcome p") == "The bell rang on 122 Gulls, and only Suns count."
+  expect tab.count(css(".outcome .earned")) == 0 and not tab.is_visible("On to day 2")
+  tab.click("Try this day again")
+  wait(2s)
+  expect text_of(tab, ".amount") == "100 Suns | 78 Moons"
+}
+
+test "the old hand makes what the first screen says" {
+  tab = open_tab("/")
+  tab.set_frame_rate(10)
+  expect text_of(tab, ".goals p") == "The old hand makes 207 Suns of day 1."
+  tab.click("Watch the old hand")
+  wait(90s)
+  expect text_of(tab, ".receipt h2") == "The old hand's receipt for day 1"
+  expect text_of(tab, ".balance strong") == "100 Suns | 207 Suns"
+}
+
+test "starting over from a pause puts everything back" {
+  tab = browse()
+  tab.click("Trade")
+  tab.click("Pause")
+  tab.click("Start over")
+  tab.click("Start")
+  wait(2s)
+  expect text_of(tab, ".rounding") == "100 × 0.78 = 78.00, with nothing to round"
+}
+
+test "a link opens its day, and a bad one opens the first" {
+  expect text_of(open_tab("/?day=12"), ".goals p").ends_with("of day 12.")
+  expect text_of(open_tab("/?day={each("0", "-3", "ten", "10000")}"), ".goals p")
+    .ends_with("of day 1.")
+}
+
+expect [99, 100, 207, 208].map(coins => verdict(Purse { currency: :sun, coins }, 207)) == [
+  "Home, but poorer",
+  "Home with what you brought",
+  "Home with a profit",
+  "You beat the old hand!",
+]
