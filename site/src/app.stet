@@ -1,5 +1,7 @@
+import icons { Icon }
 import ./game
 import ./intervals { Outcome, Welcome }
+import ./ledger_dialog { LedgerDialog }
 import ./news_list { NewsList }
 import ./offer_card { OfferCard }
 import ./purse_card { PurseCard }
@@ -8,9 +10,23 @@ import ./receipt_paper { ReceiptPaper }
 import ./square { Square }
 import ./stroll { Pace }
 
+type Sheet = ledger
+
+var sheet: Sheet? = none
+
+fn show(wanted: Sheet) {
+  game.pause()
+  @sheet = wanted
+}
+
 view Page() {
   <main class="dark phase-{game.phase.name}">
-    <header><h1>"Before the Chalk Dries"</h1></header>
+    <header>
+      <h1>"Before the Chalk Dries"</h1>
+      <button class="ghost icon" aria-label="Ledger" on.click={show(:ledger)}>
+        <Icon name={icons.book_open}/>
+      </button>
+    </header>
     <div class="stage">
       <Square/>
       if game.phase == :closed {
@@ -37,6 +53,7 @@ view Page() {
       }
       <Paces/>
     </div>
+    if @sheet == :ledger { <LedgerDialog on.close={@sheet = none}/> }
   </main>
 }
 

@@ -7,7 +7,7 @@ import ./old_hand
 import ./receipt { Receipt }
 import ./stalls { Worth, opening_worth }
 
-pub type DayNumber = Int where 1 <= it <= 9999
+pub type DayNumber = Int where 1 <= it <= 9999, "Days go from 1 to 9999."
 
 // News that landed any later would be gone before anyone could use it.
 const last_landing = 33

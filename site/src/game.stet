@@ -1,13 +1,17 @@
 // What the page knows, and everything that changes it.
 import router
+import storage
 import ./coins { Exchange }
 import ./days { Day, DayNumber }
+import ./ledger { Ledger }
 import ./old_hand
 import ./stroll { Pace, Stroll, counter }
 
 pub type Phase = welcome | walking | paused | closed
 
-pub var day = Day(day_in_address() else 1)
+pub live ledger = storage.slot("ledger", Ledger {})
+
+pub var day = Day(day_in_address() else @ledger.value.first_day_to_win())
 pub var walk = Stroll(@day.news)
 pub var phase = Phase.welcome
 pub var pace = Pace.stroll
@@ -70,6 +74,12 @@ task keep_walking {
     last_frame = now
   }
 
+  ring_bell()
+}
+
+fn ring_bell() {
+  (played, purse) = (@day, @walk.market.purse)
+  if not @is_watching { @ledger.change(it => it.record(played, purse)) }
   @phase = :closed
 }
 

@@ -72,5 +72,6 @@ view Goals(day: Day) {
       }
     </ol>
     <p>"The old hand makes {day.par} Suns of day {day.number}."</p>
+    if game.ledger.value.best(day.number) is some(best) { <p>"Your best is {best}."</p> }
   </section>
 }

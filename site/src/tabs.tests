@@ -1,9 +1,9 @@
 // Steps that the page tests share.
 import test_tabs { BrowserTab, css, open_tab, wait }
 
-// Opens day 1 at a browsing pace, and waits at the first stall.
-pub fn browse() -> BrowserTab {
-  tab = open_tab("/")
+// Opens a day at a browsing pace, and waits at the first stall.
+pub fn browse(address: Str = "/") -> BrowserTab {
+  tab = open_tab(address)
   tab.set_frame_rate(10)
   tab.click("Browse")
   tab.click("Start")
