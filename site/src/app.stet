@@ -1,6 +1,9 @@
 import icons { Icon }
+import widgets/shortcuts
 import ./game
+import ./help_dialog { HelpDialog }
 import ./intervals { Outcome, Welcome }
+import ./keys
 import ./ledger_dialog { LedgerDialog }
 import ./news_list { NewsList }
 import ./offer_card { OfferCard }
@@ -10,21 +13,38 @@ import ./receipt_paper { ReceiptPaper }
 import ./square { Square }
 import ./stroll { Pace }
 
-type Sheet = ledger
+type Sheet = ledger | help
 
 var sheet: Sheet? = none
+var listener = shortcuts.Listener()
 
 fn show(wanted: Sheet) {
   game.pause()
   @sheet = wanted
 }
 
+fn hear_key(event: KeyEvent) {
+  wanted = @listener.press(event, keys.available) else return
+
+  // One press is one trade, however long the key is held.
+  if event.repeat and wanted != :walk_on { return }
+  match wanted {
+    :trade => if game.market.offer() is some(shown) { game.trade(shown) }
+    :walk_on => game.hurry()
+    :pause => if game.phase == :paused { game.resume() } else { game.pause() }
+    :help => show(:help)
+  }
+}
+
 view Page() {
-  <main class="dark phase-{game.phase.name}">
+  <main class="dark phase-{game.phase.name}" on.keydown={hear_key(event)}>
     <header>
       <h1>"Before the Chalk Dries"</h1>
       <button class="ghost icon" aria-label="Ledger" on.click={show(:ledger)}>
         <Icon name={icons.book_open}/>
+      </button>
+      <button class="ghost icon" aria-label="How to play" on.click={show(:help)}>
+        <Icon name={icons.circle_question_mark}/>
       </button>
     </header>
     <div class="stage">
@@ -54,6 +74,7 @@ view Page() {
       <Paces/>
     </div>
     if @sheet == :ledger { <LedgerDialog on.close={@sheet = none}/> }
+    if @sheet == :help { <HelpDialog on.close={@sheet = none}/> }
   </main>
 }
 

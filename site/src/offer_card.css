@@ -20,3 +20,6 @@ h2 { font-size: 1.1rem; font-style: italic; color: var(--faint-chalk) }
 .buttons button { min-height: 3rem; touch-action: manipulation }
 .trade { font-size: 1.15rem; font-weight: 700 }
 .caution { margin-top: .6rem; padding: .4rem .6rem; border-radius: 6px; background: #ffd9a0; color: #4a2500; font-size: .9rem; font-weight: 600 }
+kbd { padding: 0 .35em; border: 1px solid; background: none; color: inherit; font-size: .7rem; opacity: .7; box-shadow: none }
+
+@media (hover: none) and (pointer: coarse) { kbd { display: none } }

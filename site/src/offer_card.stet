@@ -36,7 +36,10 @@ pub view OfferCard() {
         // Each stall has a button of its own, so a click that begins at one can't end at the next.
         <TradeButton key={@market.stop} offer={@market.offer()}/>
       }
-      <button disabled={game.phase != :walking} on.click={game.hurry()}>"Walk on"</button>
+      <button disabled={game.phase != :walking} on.click={game.hurry()}>
+        "Walk on"
+        <kbd aria-hidden="true">"→"</kbd>
+      </button>
     </div>
     <div role="status">
       if not game.is_watching and outlook.warning(@market) is some(warning) {
@@ -53,6 +56,7 @@ view TradeButton(offer: Exchange?) {
     on.click={if offer is some(shown) { game.trade(shown) }}
   >
     "Trade"
+    <kbd aria-hidden="true">"Space"</kbd>
   </button>
 }
 

@@ -1,0 +1,2 @@
+h2 { font: italic 700 1.4rem var(--font-heading) }
+p { color: var(--faint-chalk); font-size: .925rem }

@@ -1,0 +1,19 @@
+// Playing from the keyboard.
+import widgets/shortcuts { Command }
+import ./game
+
+pub type Action = trade | walk_on | pause | help
+
+pub const commands: List<Command<Action>> = [
+  Command { id: Action.trade, label: "Trade", keys: "space" },
+  Command { id: Action.walk_on, label: "Walk on to the next stall", keys: "right" },
+  Command { id: Action.pause, label: "Pause or resume", keys: "p" },
+  Command { id: Action.help, label: "How to play", keys: "?" },
+]
+
+// When nobody is walking, Space is left to press whichever button has the focus.
+pub live available = commands.filter(command => match command.id {
+  :trade => game.phase == :walking and not game.is_watching
+  :walk_on => game.phase == :walking
+  :pause | :help => true
+})
