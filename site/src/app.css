@@ -14,5 +14,23 @@ h1 { margin-right: auto; font-size: 1.25rem; font-style: italic }
 .paused { position: absolute; top: 57%; left: 50%; display: grid; gap: .5rem; width: 11rem; padding: .75rem; translate: -50% -50%; border-radius: 14px; background: var(--night); box-shadow: 0 6px 30px #0008 }
 
 .panel { grid-area: panel; display: flex; flex-direction: column; gap: 1rem; padding: .5rem 1.25rem 1rem; overflow-y: auto }
-.paces { display: flex; justify-content: space-between; gap: .5rem }
+.segmented { align-self: start; flex: none }
 .pace-hint { margin: auto 0 -.6rem; color: var(--faint-chalk); font-size: .8rem }
+
+@media (max-height: 520px) {
+  header { padding-block: .1rem }
+  .panel { gap: .4rem; padding-top: 0 }
+}
+
+/* On an upright phone or tablet, the square goes on top and the page scrolls. */
+@media (max-width: 1000px) and (orientation: portrait), (max-width: 600px) {
+  main { grid-template: "header" auto "stage" auto "panel" 1fr / minmax(0, 1fr); height: auto; min-height: 100dvh }
+  header { padding: .25rem .25rem .25rem .75rem }
+  .stage > :global(svg) { max-height: 52dvh }
+  .panel { gap: .5rem; width: min(100%, 32rem); margin: 0 auto; padding: .5rem .75rem 1rem; overflow: visible }
+  .pace-hint { margin-bottom: 0; padding-top: .5rem }
+
+  .phase-closed { grid-template-areas: "header" "panel" "stage"; grid-template-rows: auto auto 1fr }
+  .phase-closed .stage > :global(svg) { display: none }
+  .tray { position: static; padding: .5rem .5rem 1.5rem; background: none }
+}

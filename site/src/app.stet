@@ -1,5 +1,6 @@
 import icons { Icon }
 import widgets/shortcuts
+import ./ahead { Ahead }
 import ./game
 import ./help_dialog { HelpDialog }
 import ./intervals { Outcome, Welcome }
@@ -38,15 +39,7 @@ fn hear_key(event: KeyEvent) {
 
 view Page() {
   <main class="dark phase-{game.phase.name}" on.keydown={hear_key(event)}>
-    <header>
-      <h1>"Before the Chalk Dries"</h1>
-      <button class="ghost icon" aria-label="Ledger" on.click={show(:ledger)}>
-        <Icon name={icons.book_open}/>
-      </button>
-      <button class="ghost icon" aria-label="How to play" on.click={show(:help)}>
-        <Icon name={icons.circle_question_mark}/>
-      </button>
-    </header>
+    <Header/>
     <div class="stage">
       <Square/>
       if game.phase == :closed {
@@ -67,6 +60,7 @@ view Page() {
         :closed => <Outcome/>
         :walking | :paused => {
           <PurseCard market={game.market} day_number={game.day.number}/>
+          <Ahead market={game.market}/>
           <OfferCard/>
           <NewsList market={game.market}/>
         }
@@ -78,22 +72,32 @@ view Page() {
   </main>
 }
 
+view Header() {
+  <header>
+    <h1>"Before the Chalk Dries"</h1>
+    if game.phase == :walking {
+      <Tool label="Pause" icon={icons.pause} on.click={game.pause()}/>
+    }
+    <Tool label="Ledger" icon={icons.book_open} on.click={show(:ledger)}/>
+    <Tool label="How to play" icon={icons.circle_question_mark} on.click={show(:help)}/>
+  </header>
+}
+
+view Tool(label: Str, icon: icons.Drawing, ...button) {
+  <button class="ghost icon" aria-label={label} title={label} ...><Icon name={icon}/></button>
+}
+
 fn receipt_title() -> Text {
   "{if game.is_watching { "The old hand's" } else { "Your" }} receipt for day {game.day.number}"
 }
 
 view Paces() {
   <p class="pace-hint">{game.pace.hint}</p>
-  <div class="paces">
-    <div class="segmented" role="group" aria-label="Pace">
-      for pace in Pace.all {
-        <button aria-pressed={pace == game.pace} on.click={game.choose_pace(pace)}>
-          {pace.label}
-        </button>
-      }
-    </div>
-    if game.phase is :walking | :paused {
-      <button disabled={game.phase == :paused} on.click={game.pause()}>"Pause"</button>
+  <div class="segmented" role="group" aria-label="Pace">
+    for pace in Pace.all {
+      <button aria-pressed={pace == game.pace} on.click={game.choose_pace(pace)}>
+        {pace.label}
+      </button>
     }
   </div>
 }

@@ -14,3 +14,6 @@
 .goals ol { display: flex; justify-content: space-around; padding: 0; list-style: none }
 .goals li { display: grid; margin: 0; font-weight: 600 }
 .goals p { margin-top: .3rem; color: var(--faint-chalk); font-size: .85rem }
+
+/* On a small screen, Start comes before the rules, so that it needs no scrolling. */
+@media (max-width: 600px), (max-height: 640px) { .opening { order: -1 } }

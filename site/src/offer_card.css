@@ -23,3 +23,13 @@ h2 { font-size: 1.1rem; font-style: italic; color: var(--faint-chalk) }
 kbd { padding: 0 .35em; border: 1px solid; background: none; color: inherit; font-size: .7rem; opacity: .7; box-shadow: none }
 
 @media (hover: none) and (pointer: coarse) { kbd { display: none } }
+
+@media (max-width: 600px), (max-height: 520px) {
+  .offer { padding: .4rem .6rem .6rem }
+  .terms { gap: 0; height: 6rem }
+  .swap { font-size: 1rem }
+
+  /* Under the buttons it could be off the screen, so it goes over the harbor. */
+  .caution { position: fixed; top: 2.2rem; left: .5rem; max-width: calc(100vw - 1rem) }
+  .time-left { margin: .3rem 0 .4rem }
+}

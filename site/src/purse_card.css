@@ -5,3 +5,11 @@
 .stops span { flex: 1; height: 8px; border-radius: 2px; background: #ffffff1f }
 .stops span:nth-child(10n):not(:last-child) { margin-right: 5px }
 .stops .past { background: #f7d774 }
+
+@media (max-width: 600px), (max-height: 520px) {
+  section { display: grid; grid-template-columns: auto 1fr; align-items: center; column-gap: .75rem }
+  .purse { font-size: 1.4rem; white-space: nowrap }
+  .worth { font-size: .75rem; line-height: 1.2; text-align: right }
+  .stops, .clock { grid-column: 1 / -1 }
+  .stops { margin-top: .25rem }
+}
