@@ -11,6 +11,7 @@ import ./offer_card { OfferCard }
 import ./purse_card { PurseCard }
 import ./receipt { Receipt }
 import ./receipt_paper { ReceiptPaper }
+import ./sound
 import ./square { Square }
 import ./stroll { Pace }
 
@@ -78,6 +79,11 @@ view Header() {
     if game.phase == :walking {
       <Tool label="Pause" icon={icons.pause} on.click={game.pause()}/>
     }
+    <Tool
+      label={if sound.setting.value { "Turn sound off" } else { "Turn sound on" }}
+      icon={if sound.setting.value { icons.volume_2 } else { icons.volume_x }}
+      on.click={sound.toggle()}
+    />
     <Tool label="Ledger" icon={icons.book_open} on.click={show(:ledger)}/>
     <Tool label="How to play" icon={icons.circle_question_mark} on.click={show(:help)}/>
   </header>

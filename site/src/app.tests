@@ -12,3 +12,10 @@ test "a board shows both of its rates, in chalk and in words" {
     expect tab.attribute(chalked, "d") == stroke(figure)
   }
 }
+
+test "sound that's turned off stays off after a reload" {
+  tab = open_tab("/")
+  tab.click("Turn sound off")
+  tab.reload()
+  expect tab.is_visible("Turn sound on")
+}

@@ -5,6 +5,8 @@ import ./coins { Exchange }
 import ./days { Day, DayNumber }
 import ./ledger { Ledger }
 import ./old_hand
+import ./receipt { Receipt }
+import ./sound
 import ./stroll { Pace, Stroll, counter }
 
 pub type Phase = welcome | walking | paused | closed
@@ -45,7 +47,15 @@ fn set_out(phase: Phase, is_watching: Bool = false) {
 }
 
 pub fn trade(shown: Exchange) {
-  if @can_trade { _ = @walk.press(shown) }
+  if @can_trade { press(shown) }
+}
+
+fn press(shown: Exchange) {
+  if not @walk.press(shown) { return }
+  sound.coins()
+  if shown.received.is_home() and Receipt(@walk.market).loops.last() is some(closed) {
+    sound.loop_closed(closed.gain() > 0)
+  }
 }
 
 pub fn hurry() {
@@ -81,14 +91,17 @@ fn ring_bell() {
   (played, purse) = (@day, @walk.market.purse)
   if not @is_watching { @ledger.change(it => it.record(played, purse)) }
   @phase = :closed
+  sound.closing_bell()
 }
 
 fn step(seconds: F64) {
   if @is_watching and @walk.stride >= counter and old_hand.choice(@walk.market) is some(offer) {
-    _ = @walk.press(offer)
+    press(offer)
   }
 
+  stop = @walk.market.stop
   @walk.advance(seconds, if @is_watching { :brisk } else { @pace })
+  if @day.news.any(item => stop < item.lands <= @walk.market.stop) { sound.ships_bell() }
 }
 
 task pause_when_away {

@@ -1,5 +1,5 @@
 import test_tabs { css, open_tab, wait }
-import ./tabs { browse, finish_day, text_of }
+import ./tabs { browse, finish_day, open_quietly, text_of }
 
 with test_tabs
 
@@ -28,8 +28,7 @@ test "a purse of the wrong coins wins nothing, however full" {
 }
 
 test "the old hand makes what the first screen says" {
-  tab = open_tab("/")
-  tab.set_frame_rate(10)
+  tab = open_quietly()
   expect text_of(tab, ".goals p") == "The old hand makes 207 Suns of day 1."
   tab.click("Watch the old hand")
   wait(90s)

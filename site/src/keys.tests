@@ -1,9 +1,10 @@
 import test_tabs { css, open_tab, wait }
-import ./tabs { browse, text_of }
+import ./tabs { browse, open_quietly, text_of }
 
 with test_tabs
 
 test "the game can be played from the keyboard alone" {
+  // This one has the sound on, as a new player would.
   tab = open_tab("/")
   tab.press("enter")
   wait(2s)
@@ -20,7 +21,7 @@ test "the game can be played from the keyboard alone" {
 }
 
 test "a press that's too late for one stall doesn't trade at the next" {
-  tab = open_tab("/")
+  tab = open_quietly()
   tab.click("Start")
   wait(3.2s * 5 + 400ms)
   expect text_of(tab, ".terms h2") == "Coming up: Idris"

@@ -1,7 +1,7 @@
 import json
-import test_tabs { BrowserTab, css, open_tab, wait }
+import test_tabs { BrowserTab, css, wait }
 import ./ledger { Entry, Ledger }
-import ./tabs { browse, finish_day, text_of }
+import ./tabs { browse, finish_day, open_quietly, text_of }
 
 with test_tabs
 
@@ -19,7 +19,7 @@ test "a win is in the ledger after a reload, and the next visit opens the next d
 }
 
 test "the ledger lists each day's best in order, and opens a day" {
-  tab = open_tab("/")
+  tab = open_quietly()
   entries = [
     Entry { day: 10, suns: 190, par: 230, stars: 3 },
     Entry { day: 1, suns: 111, par: 207, stars: 1 },
@@ -41,8 +41,7 @@ test "two tabs both get their results into the ledger" {
 }
 
 test "watching the old hand earns nothing" {
-  tab = open_tab("/")
-  tab.set_frame_rate(10)
+  tab = open_quietly()
   tab.click("Watch the old hand")
   wait(90s)
   expect tab.is_visible("The old hand's day")

@@ -1,5 +1,5 @@
-import test_tabs { css, open_tab, wait }
-import ./tabs { browse, text_of, walk_on }
+import test_tabs { css, wait }
+import ./tabs { browse, open_quietly, text_of, walk_on }
 
 with test_tabs
 
@@ -36,7 +36,7 @@ test "a stall with no use for the purse says who has" {
 }
 
 test "an offer can be read on the way, but taken only alongside" {
-  tab = open_tab("/")
+  tab = open_quietly()
   tab.click("Start")
   wait(500ms)
   expect text_of(tab, ".terms h2") == "Coming up: Orla" and tab.is_disabled("Trade")
@@ -47,7 +47,7 @@ test "an offer can be read on the way, but taken only alongside" {
 }
 
 test "a pause or a hidden tab stops the walk" {
-  tab = open_tab("/")
+  tab = open_quietly()
   tab.click("Start")
   wait(2s)
   tab.click("Pause")

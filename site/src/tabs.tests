@@ -1,10 +1,17 @@
 // Steps that the page tests share.
 import test_tabs { BrowserTab, css, open_tab, wait }
 
+// Sound would move a test to Chromium, where a whole day takes half a minute.
+pub fn open_quietly(address: Str = "/") -> BrowserTab {
+  tab = open_tab(address)
+  if tab.is_visible("Turn sound off") { tab.click("Turn sound off") }
+  tab.set_frame_rate(10)
+  tab
+}
+
 // Opens a day at a browsing pace, and waits at the first stall.
 pub fn browse(address: Str = "/") -> BrowserTab {
-  tab = open_tab(address)
-  tab.set_frame_rate(10)
+  tab = open_quietly(address: address)
   tab.click("Browse")
   tab.click("Start")
   wait(2s)
