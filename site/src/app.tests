@@ -1,5 +1,6 @@
 import test_tabs { css, open_tab }
 import ./chalk { stroke }
+import ./tabs { browse }
 
 with test_tabs
 
@@ -18,4 +19,9 @@ test "sound that's turned off stays off after a reload" {
   tab.click("Turn sound off")
   tab.reload()
   expect tab.is_visible("Turn sound on")
+}
+
+test "clicking about at random never breaks the page" {
+  set_time_limit(120s)
+  browse().run_random_steps(60)
 }

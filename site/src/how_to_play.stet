@@ -15,8 +15,8 @@ pub view HowToPlay() {
     <dt><span class="bargain lasting">"+16%"</span></dt>
     <dd>"Ships bring new prices. A changer who hasn't heard yet is offering a bargain."</dd>
     <dt><span class="bargain">"+16%"</span></dt>
-    <dd>"You won't get to this one in time. Runners spread the news at half your pace."</dd>
+    <dd>"A runner with the news, or the closing bell, will beat you to this one."</dd>
     <dt><span class="tag"><Icon name={icons.hourglass}/>"3"</span></dt>
-    <dd>"This changer hears in three stops, and will rechalk the board."</dd>
+    <dd>"Three stalls from now, this changer will hear the news and rechalk the board."</dd>
   </dl>
 }

@@ -71,7 +71,7 @@ view Goals(day: Day) {
         <li><Stars earned={i + 1}/><span class="goal">"{goal} Suns"</span></li>
       }
     </ol>
-    <p>"The old hand makes {day.par} Suns of day {day.number}."</p>
+    <p>"Your rival, the old hand, makes {day.par} on day {day.number}."</p>
     if game.ledger.value.best(day.number) is some(best) { <p>"Your best is {best}."</p> }
   </section>
 }

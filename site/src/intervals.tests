@@ -29,7 +29,7 @@ test "a purse of the wrong coins wins nothing, however full" {
 
 test "the old hand makes what the first screen says" {
   tab = open_quietly()
-  expect text_of(tab, ".goals p") == "The old hand makes 207 Suns of day 1."
+  expect text_of(tab, ".goals p") == "Your rival, the old hand, makes 207 on day 1."
   tab.click("Watch the old hand")
   wait(90s)
   expect text_of(tab, ".receipt h2") == "The old hand's receipt for day 1"
@@ -47,9 +47,9 @@ test "starting over from a pause puts everything back" {
 }
 
 test "a link opens its day, and a bad one opens the first" {
-  expect text_of(open_tab("/?day=12"), ".goals p").ends_with("of day 12.")
+  expect text_of(open_tab("/?day=12"), ".goals p").ends_with("on day 12.")
   expect text_of(open_tab("/?day={each("0", "-3", "ten", "10000")}"), ".goals p")
-    .ends_with("of day 1.")
+    .ends_with("on day 1.")
 }
 
 expect [99, 100, 207, 208].map(coins => verdict(Purse { currency: :sun, coins }, 207)) == [

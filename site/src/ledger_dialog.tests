@@ -14,7 +14,7 @@ test "a win is in the ledger after a reload, and the next visit opens the next d
   tab = browse()
   finish_day(tab, [4, 14])
   tab.reload()
-  expect text_of(tab, ".goals p").ends_with("of day 2.")
+  expect text_of(tab, ".goals p").ends_with("on day 2.")
   expect saved(tab) == [Entry { day: 1, suns: 111, par: 207, stars: 1 }]
 }
 
@@ -30,7 +30,7 @@ test "the ledger lists each day's best in order, and opens a day" {
     == ["Day 1", "111", "207", "Day 10", "190", "230"]
   expect tab.count(css("tbody .earned")) == 4
   tab.click("Day 10")
-  expect text_of(tab, ".goals p").ends_with("of day 10. | Your best is 190.")
+  expect text_of(tab, ".goals p").ends_with("on day 10. | Your best is 190.")
 }
 
 test "two tabs both get their results into the ledger" {

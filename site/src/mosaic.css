@@ -2,6 +2,7 @@
 .drawing { color: var(--chalk) }
 .gained { color: var(--gain) }
 .lost { color: var(--loss) }
+.coin-name { fill: var(--chalk); font: italic 17px var(--font-heading); text-anchor: middle }
 .outcome { animation: stamp .45s ease-out }
 .outcome rect { fill: currentColor }
 .outcome text { fill: #16262b; font: 700 19px var(--font-sans); text-anchor: middle }

@@ -1,6 +1,7 @@
 // The slate in the middle of the square, where the player's latest loop is chalked as it's made.
+import ./coins { Currency }
 import ./layout { center }
-import ./loop_art { LoopArt }
+import ./loop_art { LoopArt, corner }
 import ./market { Market }
 import ./receipt { Receipt }
 
@@ -17,6 +18,7 @@ pub view Mosaic(market: Market) {
       class.lost={(closed?.gain() else 0) < 0}
     >
       <LoopArt trades={receipt.trades[first..]} first={first}/>
+      if receipt.trades.is_empty() { <CoinNames/> }
       if closed is some(found) {
         <g class="outcome">
           <rect x="-62" y="-16" width="124" height="32" rx="16"/>
@@ -25,4 +27,18 @@ pub view Mosaic(market: Market) {
       }
     </g>
   </g>
+}
+
+// Until there's a loop to draw, the slate says what each coin is called.
+view CoinNames() {
+  for currency in Currency.all {
+    spot = corner(currency)
+    <text
+      class="coin-name"
+      x={spot.x * 0.88}
+      y={spot.y + (if spot.y > 0.0 { -20.0 } else { 31.0 })}
+    >
+      {currency.plural}
+    </text>
+  }
 }

@@ -45,8 +45,8 @@ view Harbor() {
   />
   <path class="quay" d="M{-overrun} 106H{width + overrun}"/>
   <path class="quay-joints" d="M{-overrun} 106H{width + overrun}"/>
-  <path class="pier" d="M{center.x} 48V120"/>
-  <path class="planks" d="M{center.x} 52V120"/>
+  <path class="pier" d="M{center.x} 68V120"/>
+  <path class="planks" d="M{center.x} 72V120"/>
   <g transform="translate(1010 96)">
     <path d="M-34 4Q-26-14 0-12T36 4Z" fill="#7d7a70"/>
     <path d="M-14-8-9-62H9L14-8Z" fill="#f6efdf"/>
