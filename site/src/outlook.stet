@@ -7,7 +7,9 @@ import ./stalls { Stall, stall_count }
 // Whether the walker will be at this stall before the bell, and before any runner who's bringing
 // it news.
 pub fn beats_the_news(market: Market, stall: Stall) -> Bool {
-  visit = market.stop + (Int(stall) - market.stop).floor_mod(stall_count)
+  // A changer who has just made a deal won't make another until the next lap.
+  earliest = market.stop + (if market.has_traded_here() { 1 } else { 0 })
+  visit = earliest + (Int(stall) - earliest).floor_mod(stall_count)
   visit < closing_stop and market.unheard(stall).all(item => item.reaches(stall) > visit)
 }
 

@@ -9,6 +9,13 @@ test "the walker beats the runner to some stalls and not to others" {
   expect not beats_the_news(played([gulls_rise], [], until: 37), :petra)
 }
 
+test "after a trade, that stall's next chance is a lap away" {
+  var market = played([gulls_rise], [], until: 5)
+  expect beats_the_news(market, :idris)
+  _ = market.accept(market.offer() else panic("Idris takes Suns"))
+  expect not beats_the_news(market, :idris)
+}
+
 test "the runner wins a tie" {
   // Bram hears at 11, just as the walker comes by.
   expect not beats_the_news(played([News { ..gulls_rise, lands: 7 }], [], until: 8), :bram)
