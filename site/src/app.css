@@ -26,7 +26,7 @@ h1 { margin-right: auto; font-size: 1.25rem; font-style: italic }
 @media (max-width: 1000px) and (orientation: portrait), (max-width: 600px) {
   main { grid-template: "header" auto "stage" auto "panel" 1fr / minmax(0, 1fr); height: auto; min-height: 100dvh }
   header { padding: .25rem .25rem .25rem .75rem }
-  .stage > :global(svg) { max-height: 52dvh }
+  .stage > :global(svg) { max-height: clamp(12rem, 100dvh - 24.5rem, 52dvh) }
   .panel { gap: .5rem; width: min(100%, 32rem); margin: 0 auto; padding: .5rem .75rem 1rem; overflow: visible }
   .pace-hint { margin-bottom: 0; padding-top: .5rem }
 

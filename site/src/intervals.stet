@@ -44,6 +44,7 @@ pub view Outcome() {
 fn verdict(purse: Purse, par: Int) -> Text {
   if not purse.is_home() { return "Caught holding {purse.currency.plural}" }
   if purse.coins > par { return "You beat the old hand!" }
+  if purse.coins == par { return "Level with the old hand" }
   if purse.coins > opening_purse.coins { return "Home with a profit" }
   if purse.coins == opening_purse.coins { "Home with what you brought" } else { "Home, but poorer" }
 }

@@ -52,9 +52,10 @@ test "a link opens its day, and a bad one opens the first" {
     .ends_with("on day 1.")
 }
 
-expect [99, 100, 207, 208].map(coins => verdict(Purse { currency: :sun, coins }, 207)) == [
+expect [99, 100, 206, 207, 208].map(coins => verdict(Purse { currency: :sun, coins }, 207)) == [
   "Home, but poorer",
   "Home with what you brought",
   "Home with a profit",
+  "Level with the old hand",
   "You beat the old hand!",
 ]

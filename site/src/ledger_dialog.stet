@@ -9,10 +9,10 @@ pub view LedgerDialog(on.close) {
   var wanted: DayNumber? = game.day.number
 
   live columns = [
-    data_table.column("day", "Day", numeric: true),
-    data_table.column("suns", "Your best", numeric: true),
-    data_table.column("par", "Old hand", numeric: true),
-    data_table.column("stars", "Stars"),
+    data_table.column("day", "Day", width: 82),
+    data_table.column("suns", "Best", width: 60, numeric: true),
+    data_table.column("par", "Rival", width: 60, numeric: true),
+    data_table.column("stars", "Stars", width: 72),
   ]
   live table = data_table.table(
     game.ledger.value.entries,

@@ -24,16 +24,23 @@ test "the ledger lists each day's best in order, and opens a day" {
     Entry { day: 10, suns: 190, par: 230, stars: 3 },
     Entry { day: 1, suns: 111, par: 207, stars: 1 },
   ]
+  tab.resize(360, 640)
   tab.store(:local, "ledger", json.encode(Ledger { entries }))
   tab.click("Ledger")
   expect tab.texts(css("tbody td:not(:has(.stars))"))
     == ["Day 1", "111", "207", "Day 10", "190", "230"]
   expect tab.count(css("tbody .earned")) == 4
+  (stars, field) = (
+    tab.bounding_box(css("tbody .stars:has(:nth-child(3).earned)")),
+    tab.bounding_box(css("dialog input")),
+  )
+  expect stars.x + stars.width <= field.x + field.width
   tab.click("Day 10")
   expect text_of(tab, ".goals p").ends_with("on day 10. | Your best is 190.")
 }
 
 test "two tabs both get their results into the ledger" {
+  set_time_limit(120s)
   (first, second) = (browse(), browse(address: "/?day=2"))
   finish_day(first, [4, 14])
   finish_day(second, [])

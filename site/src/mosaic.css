@@ -3,8 +3,8 @@
 .gained { color: var(--gain) }
 .lost { color: var(--loss) }
 .coin-name { fill: var(--chalk); font: italic 17px var(--font-heading); text-anchor: middle }
-.outcome { animation: stamp .45s ease-out }
-.outcome rect { fill: currentColor }
+.outcome { transform-box: fill-box; transform-origin: center; animation: stamp .45s ease-out }
+.outcome rect { fill: currentColor; stroke: #34494a; stroke-width: 2 }
 .outcome text { fill: #16262b; font: 700 19px var(--font-sans); text-anchor: middle }
 
 @keyframes stamp { from { opacity: 0; scale: 2.5 } }

@@ -21,8 +21,8 @@ pub view Mosaic(market: Market) {
       if receipt.trades.is_empty() { <CoinNames/> }
       if closed is some(found) {
         <g class="outcome">
-          <rect x="-62" y="-16" width="124" height="32" rx="16"/>
-          <text y="7">{found.gain_text()}</text>
+          <rect x="114" y="-17" width="124" height="34" rx="17"/>
+          <text x="176" y="7">{found.gain_text()}</text>
         </g>
       }
     </g>
