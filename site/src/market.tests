@@ -1,4 +1,7 @@
+import ./days { Day }
 import ./helpers { gulls_rise, played }
+
+const busy_news = Day(2).news
 
 test "Gulls bought before the news sell for more after it" {
   // Idris gives 1.22 Gulls a Sun at stop 5, and then 0.98 Suns a Gull at stop 15.
@@ -54,4 +57,39 @@ test "nothing is on offer after the closing bell" {
   var market = played([], [])
   market.walk_on()
   expect market.is_closed() and market.offer() is none
+}
+
+// Works out a rate from the start of the day, with none of the market's own bookkeeping.
+fn model_rate(market: Market, position: Int, takes: Currency, gives: Currency) -> Int {
+  stall = Stall.all[position]
+  delay = [2, 4, 6, 8, 10, 10, 8, 6, 4, 2][position]
+  var worths = Map.of([takes, gives], currency => (currency, Int(opening_worth(currency))))
+  var chalked_at = 0
+  for item in market.news {
+    if worths.has(item.currency) and Int(item.lands) + delay <= market.stop {
+      worths[item.currency] = item.worth
+      chalked_at = Int(item.lands) + delay
+    }
+  }
+
+  var rate = (100 - stall.cut) * (worths.get(takes) else 0) / (worths.get(gives) else 1)
+  for trade in market.trades {
+    is_this_line = trade.stop % 10 == position and trade.exchange.paid.currency == takes
+    if is_this_line and trade.stop >= chalked_at { rate = rate * 95 / 100 }
+  }
+
+  rate
+}
+
+test "every board follows from the news it has heard and the trades since" (
+  presses: [Bool; 40],
+  until: Stop,
+) {
+  chosen = List.filled_by(40, stop => stop).filter(stop => presses[stop])
+  market = played(busy_news, chosen, until: until)
+  for position, board in market.boards {
+    for quote in board.quotes() {
+      expect quote.rate == model_rate(market, position, quote.takes, quote.gives)
+    }
+  }
 }
