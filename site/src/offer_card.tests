@@ -8,8 +8,10 @@ test "a trade gives what was shown in advance, and the changer revises the board
   expect text_of(tab, ".terms h2") == "Orla offers"
   expect text_of(tab, ".amount") == "100 Suns | 78 Moons"
   expect text_of(tab, ".rounding") == "100 × 0.78 = 78.00, with nothing to round"
+  expect text_of(tab, ".verdict") == "−2% against the harbor price"
   tab.click("Trade")
   expect text_of(tab, ".purse") == "78 Moons"
+  expect text_of(tab, ".worth") == "About 97 Suns at the harbor price"
   expect text_of(tab, ".verdict") == "That rate is now down to 0.74."
   expect tab.attribute(css("#stall-orla .line:not(.held)"), "aria-label") == "Suns to Moons at 0.74"
 

@@ -42,6 +42,15 @@ test "the mosaic draws the loop in hand, and stamps it when it closes" {
   tab.click("Trade")
   expect text_of(tab, "#mosaic .gained .outcome") == "+11 Suns"
   expect tab.count(css("#mosaic .trade-arrow")) == 2
+
+  // The next loop starts on a clean slate.
+  walk_on(tab, 1)
+  tab.click("Trade")
+  expect tab.attribute(css("#mosaic .trade-arrow"), "data-trade") == "sun-gull"
+  walk_on(tab, 10)
+  tab.click("Trade")
+  expect text_of(tab, "#mosaic .gained .outcome") == "+13 Suns"
+  expect tab.count(css("#mosaic .trade-arrow")) == 2
 }
 
 test "a day without trades still gets a receipt" {
