@@ -15,10 +15,15 @@ pub fn News.is_rise(self) -> Bool { @worth > @was }
 pub fn News.reaches(self, stall: Stall) -> Int {
   claim result > @lands
 
+  // These are the delays for each stall, clockwise from the harbor.
+  claim result - @lands == [2, 4, 6, 8, 10, 10, 8, 6, 4, 2][Int(stall)]
+
   Int(@lands) + stops_per_stall * stall.distance()
 }
 
 pub fn News.concerns(self, stall: Stall) -> Bool {
+  claim result == (stall.swaps(@currency) is not none)
+
   stall.first == @currency or stall.second == @currency
 }
 

@@ -26,6 +26,13 @@ claim every a: Currency {
 
 // What this stall gives for a currency, if it takes that one at all.
 pub fn Stall.swaps(self, currency: Currency) -> Currency? {
+  claim every other: Currency {
+    (result == other)
+      == ((currency, other) == (@first, @second) or (other, currency) == (@first, @second))
+  }
+
+  claim result != currency
+
   if currency == @first { @second } else if currency == @second { @first } else { none }
 }
 
@@ -63,7 +70,34 @@ pub type Board {
   claim @forward * @second_worth < 100 * @first_worth
   claim @back * @first_worth < 100 * @second_worth
 
+// Whether both lines are the fair rate by what the changer believes, less the cut, and rounded
+// down.
+pub spec fn Board.is_fresh(self) -> Bool {
+  kept = 100 - @stall.cut
+  0 <= kept * @first_worth - @forward * @second_worth < @second_worth
+    and 0 <= kept * @second_worth - @back * @first_worth < @first_worth
+}
+
+// Whether this is the board `before`, with 5% off its rate for `taken` and nothing else changed.
+pub spec fn Board.is_marked_down(self, before: Board, taken: Currency) -> Bool {
+  (used, was, other, other_was) = if taken == @stall.first {
+    (@forward, before.forward, @back, before.back)
+  } else {
+    (@back, before.back, @forward, before.forward)
+  }
+
+  0 <= 95 * was - 100 * used < 100
+    and other == other_was
+    and @stall == before.stall
+    and @first_worth == before.first_worth
+    and @second_worth == before.second_worth
+}
+
 pub fn Board.new(stall: Stall) -> Board {
+  claim result.stall == stall and result.is_fresh()
+  claim result.first_worth == opening_worth(stall.first)
+  claim result.second_worth == opening_worth(stall.second)
+
   chalk(stall, opening_worth(stall.first), opening_worth(stall.second))
 }
 
@@ -75,6 +109,9 @@ fn chalk(stall: Stall, first_worth: Worth, second_worth: Worth) -> Board {
 }
 
 pub fn Board.quotes(self) -> List<Quote> {
+  claim result.map(it => (it.takes, it.gives, it.rate))
+    == [(@stall.first, @stall.second, @forward), (@stall.second, @stall.first, @back)]
+
   [
     Quote { takes: @stall.first, gives: @stall.second, rate: @forward },
     Quote { takes: @stall.second, gives: @stall.first, rate: @back },
@@ -96,11 +133,18 @@ pub fn Board.quote(self, held: Currency) -> Quote? {
 
 // A changer who has just taken a purse of `taken` offers about 5% less for the next one.
 pub fn Board.mark_down(edit self, taken: Currency) {
+  claim @is_marked_down(old self, taken)
+
   if taken == @stall.first { @forward = @forward * 95 / 100 } else { @back = @back * 95 / 100 }
 }
 
 // News of either of the stall's currencies has the changer wipe the board and chalk it afresh.
 pub fn Board.hear(edit self, currency: Currency, worth: Worth) {
+  claim @stall == old @stall
+  claim if @stall.swaps(currency) is none { self == old self } else { @is_fresh() }
+  claim @first_worth == if currency == @stall.first { worth } else { old @first_worth }
+  claim @second_worth == if currency == @stall.second { worth } else { old @second_worth }
+
   if currency == @stall.first {
     self = chalk(@stall, worth, @second_worth)
   } else if currency == @stall.second {
