@@ -11,7 +11,11 @@ pub type Stop = Int where 0 <= it <= closing_stop
 
 pub data Trade { key stop: Stop, exchange: Exchange }
 
-pub fn stall_at(stop: Stop) -> Stall { Stall.all[stop % stall_count] }
+pub fn stall_at(stop: Stop) -> Stall {
+  claim Int(result) == stop % Stall.all.size
+
+  Stall.all[stop % stall_count]
+}
 
 // Whether each trade paid exactly the purse that the one before it left.
 pub spec fn is_unbroken(trades: [Trade]) -> Bool {
@@ -34,18 +38,85 @@ pub type Market {
   claim every i in 0..stall_count { @boards[i].stall == Stall.all[i] }
   // No coin comes or goes except by a trade that's on record.
   claim is_unbroken(@trades) and @purse == purse_before(@trades, @trades.size)
+  // A changer makes one deal a visit.
+  claim every trade in @trades { trade.stop <= @stop and trade.stop < closing_stop }
+  claim every later in 0..@trades.size {
+    every earlier in 0..later { @trades[earlier].stop < @trades[later].stop }
+  }
+  // Any method, even one that's added later, makes one trade, moves on one stop, or does nothing.
+  claim every method {
+    identical(self, old self) or @is_one_trade_after(old self) or @is_one_stop_after(old self)
+  }
+
+// Whether the player took the offer that `before` had. That changer marks down the rate that was
+// taken, and nobody else touches a board.
+pub spec fn Market.is_one_trade_after(self, before: Market) -> Bool {
+  offer = before.offer() else return false
+  @stop == before.stop
+    and @news == before.news
+    and @purse == offer.received
+    and @trades == before.trades + [Trade { stop: @stop, exchange: offer }]
+    and every i in 0..stall_count {
+      if i == @stop % stall_count {
+        @boards[i].is_marked_down(before.boards[i], offer.paid.currency)
+      } else {
+        @boards[i] == before.boards[i]
+      }
+    }
+}
+
+// Whether the player walked on by one stall, and each changer acted on the news that came then.
+pub spec fn Market.is_one_stop_after(self, before: Market) -> Bool {
+  @stop == before.stop + 1
+    and @news == before.news
+    and @purse == before.purse
+    and @trades == before.trades
+    and every i in 0..stall_count { has_heard(@boards[i], before.boards[i], @news, @stop) }
+}
+
+// A board is chalked afresh if news of one of its currencies is due at this stop, and otherwise it
+// stays as it was.
+pub spec fn has_heard(board: Board, before: Board, news: [News], stop: Int) -> Bool {
+  stall = before.stall
+  is_due = any item in news { item.concerns(stall) and item.reaches(stall) == stop }
+  board.stall == stall
+    and (if is_due { board.is_fresh() } else { board == before })
+    and board.first_worth == believed(stall.first, before.first_worth, news, stall, stop)
+    and board.second_worth == believed(stall.second, before.second_worth, news, stall, stop)
+}
+
+// If two runners bring news of one currency at once, the one that's listed last is believed.
+pub spec fn believed(currency: Currency, was: Int, news: [News], stall: Stall, stop: Int) -> Int {
+  item = news.last() else return was
+  if item.currency == currency and item.reaches(stall) == stop { return item.worth }
+  believed(currency, was, news[..news.size - 1], stall, stop)
+}
 
 pub fn Market.new(news: [News]) -> Market {
   claim result.stop == 0 and result.trades.is_empty()
+  claim result.news == news
+  claim every i in 0..stall_count { result.boards[i] == Board(Stall.all[i]) }
 
   Market { news, boards: Stall.all.map(stall => Board(stall)) }
 }
 
-pub fn Market.is_closed(self) -> Bool { @stop == closing_stop }
+pub fn Market.is_closed(self) -> Bool {
+  claim result == (@stop == 4 * Stall.all.size)
 
-pub fn Market.board_at(self, stop: Stop) -> Board { @boards[stop % stall_count] }
+  @stop == closing_stop
+}
 
-pub fn Market.has_traded_here(self) -> Bool { @trades.last()?.stop == @stop }
+pub fn Market.board_at(self, stop: Stop) -> Board {
+  claim @boards.has(result) and result.stall == stall_at(stop)
+
+  @boards[stop % stall_count]
+}
+
+pub fn Market.has_traded_here(self) -> Bool {
+  claim result == any trade in @trades { trade.stop == @stop }
+
+  @trades.last()?.stop == @stop
+}
 
 // What the stall alongside would give for the whole purse. A changer makes one deal a visit.
 pub fn Market.offer(self) -> Exchange? {
@@ -66,7 +137,7 @@ pub fn Market.offer(self) -> Exchange? {
 pub fn Market.accept(edit self, shown: Exchange) -> Bool {
   spec here = (old @stop) % stall_count
   claim result == (old @offer() == shown)
-  claim if not result { identical(self, old self) }
+  claim if result { @is_one_trade_after(old self) } else { identical(self, old self) }
   claim if result { @purse == shown.received }
   claim if result {
     @trades == old @trades + [Trade { stop: @stop, exchange: shown }]
@@ -93,6 +164,7 @@ pub fn Market.accept(edit self, shown: Exchange) -> Bool {
 
 // Moves the player on to the next stall, and the runners on with their news.
 pub fn Market.walk_on(edit self) {
+  claim if old @is_closed() { identical(self, old self) } else { @is_one_stop_after(old self) }
   claim @stop == min(old @stop + 1, closing_stop)
   claim @purse == old @purse and @trades == old @trades and @news == old @news
 
@@ -110,13 +182,15 @@ pub fn Market.walk_on(edit self) {
 }
 
 fn after_news(board: Board, news: [News], stop: Stop) -> Board {
-  claim result.stall == board.stall
+  claim has_heard(result, board, news, stop)
   claim result == board or any item in news {
     item.concerns(board.stall) and item.reaches(board.stall) == stop
   }
 
   var revised = board
-  for item in news {
+  for i, item in news {
+    invariant has_heard(revised, board, news[..i], stop)
+
     if item.reaches(board.stall) == stop { revised.hear(item.currency, item.worth) }
   }
 
