@@ -1,7 +1,5 @@
-import ./days { Day }
-import ./helpers { gulls_rise, played }
-
-const busy_news = Day(2).news
+import ./days { Day, DayNumber }
+import ./helpers { Ship, gulls_rise, moments, news_of, played }
 
 test "Gulls bought before the news sell for more after it" {
   // Idris gives 1.22 Gulls a Sun at stop 5, and then 0.98 Suns a Gull at stop 15.
@@ -65,7 +63,7 @@ fn model_rate(market: Market, position: Int, takes: Currency, gives: Currency) -
   delay = [2, 4, 6, 8, 10, 10, 8, 6, 4, 2][position]
   var worths = Map.of([takes, gives], currency => (currency, Int(opening_worth(currency))))
   var chalked_at = 0
-  for item in market.news {
+  for item in market.news.sorted_by(it => it.lands) {
     if worths.has(item.currency) and Int(item.lands) + delay <= market.stop {
       worths[item.currency] = item.worth
       chalked_at = Int(item.lands) + delay
@@ -81,15 +79,46 @@ fn model_rate(market: Market, position: Int, takes: Currency, gives: Currency) -
   rate
 }
 
+fn expect_model_boards(news: [News], presses: [Bool; 40]) {
+  for market in moments(news, presses) {
+    for position, board in market.boards {
+      for quote in board.quotes() {
+        expect quote.rate == model_rate(market, position, quote.takes, quote.gives)
+      }
+    }
+  }
+}
+
 test "every board follows from the news it has heard and the trades since" (
+  number: DayNumber,
   presses: [Bool; 40],
-  until: Stop,
 ) {
-  chosen = List.filled_by(40, stop => stop).filter(stop => presses[stop])
-  market = played(busy_news, chosen, until: until)
-  for position, board in market.boards {
-    for quote in board.quotes() {
-      expect quote.rate == model_rate(market, position, quote.takes, quote.gives)
+  expect_model_boards(Day(number).news, presses)
+}
+
+test "so does every board on a day of any news, in any order" (
+  ships: List<Ship>,
+  presses: [Bool; 40],
+) {
+  expect_model_boards(news_of(ships), presses)
+}
+
+test "a changer acts on all of the news that comes at one stop" {
+  // Bram hears all three at stop 5, and ends up with Gulls at 0.90 and Moons at 1.50.
+  moons_rise = News { lands: 1, currency: :moon, was: 125, worth: 150 }
+  news: List<News> = [gulls_rise, moons_rise, News { ..gulls_rise, worth: 90 }]
+  board = played(news, [], until: 5).board_at(1)
+  expect (board.forward, board.back) == (165, 59)
+}
+
+test "a changer who has heard all the news offers no bargain" (
+  number: DayNumber,
+  presses: [Bool; 40],
+) {
+  for market in moments(Day(number).news, presses) {
+    for board in market.boards {
+      if not market.unheard(board.stall).is_empty() { continue }
+      expect board.quotes().all(quote => market.edge(quote) < 0)
     }
   }
 }
