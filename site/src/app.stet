@@ -13,7 +13,10 @@ import ./receipt { Receipt }
 import ./receipt_paper { ReceiptPaper }
 import ./sound
 import ./square { Square }
-import ./stroll { Pace }
+import ./stroll { Pace, Stroll, longest_frame }
+
+// No frame, however late it comes, is long enough to carry the walker past a stall.
+claim before Stroll.advance(_, seconds, _) { not (seconds > longest_frame) }
 
 type Sheet = ledger | help
 

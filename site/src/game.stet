@@ -7,7 +7,7 @@ import ./ledger { Ledger }
 import ./old_hand
 import ./receipt { Receipt }
 import ./sound
-import ./stroll { Pace, Stroll, counter }
+import ./stroll { Pace, Stroll, counter, longest_frame }
 
 pub type Phase = welcome | walking | paused | closed
 
@@ -78,9 +78,7 @@ task keep_walking {
   var last_frame = await Window.next_frame()
   while not @walk.market.is_closed() {
     now = await Window.next_frame()
-
-    // A stutter shouldn't cost the player an offer, so a long gap counts as a short one.
-    step(min(now - last_frame, 100.0) / 1000.0)
+    step(min((now - last_frame) / 1000.0, longest_frame))
     last_frame = now
   }
 

@@ -18,6 +18,9 @@ pub const counter = 0.65
 
 const hurried_seconds_per_stop = 0.5
 
+// A stutter shouldn't cost the player an offer, so a longer gap counts as this many seconds.
+pub const longest_frame = 0.1
+
 pub type Stroll {
   pub readonly market: Market,
   // How much of this stop has passed, from 0 to 1.
@@ -25,10 +28,30 @@ pub type Stroll {
   // The walker hurries until alongside this stop.
   hurry_to: Int = -1,
 }
+  // The page can change its market only by a method of Stroll. Any of them, even one that's added
+  // later, trades alongside a stall, moves on to the next stop's open ground, or leaves it alone.
+  claim every method {
+    identical(@market, old @market)
+      or (old @is_alongside() and @market.is_one_trade_after(old @market))
+      or (not @is_alongside() and @market.is_one_stop_after(old @market))
+  }
+  // So an offer that can be taken is never swapped for another under the player's finger.
+  claim every method {
+    if @is_alongside() and @market.offer() is some(offer) { old @market.offer() == offer }
+  }
 
-pub fn Stroll.new(news: [News]) -> Stroll { Stroll { market: Market(news) } }
+pub fn Stroll.new(news: [News]) -> Stroll {
+  claim identical(result.market, Market(news)) and not result.is_alongside()
 
-pub fn Stroll.is_alongside(self) -> Bool { @stride >= open_ground and not @market.is_closed() }
+  Stroll { market: Market(news) }
+}
+
+pub fn Stroll.is_alongside(self) -> Bool {
+  claim if result { @stride > 0.0 }
+  claim if @stride >= counter { result == not @market.is_closed() }
+
+  @stride >= open_ground and not @market.is_closed()
+}
 
 // The time of day, in stops.
 pub fn Stroll.time(self) -> F64 { F64(@market.stop) + @stride }
@@ -41,8 +64,21 @@ pub fn Stroll.is_waiting(self, pace: Pace) -> Bool {
 pub fn Stroll.advance(edit self, seconds: F64, pace: Pace) {
   claim @market.purse == old @market.purse and @market.trades == old @market.trades
 
-  // However long a frame takes, no stall is skipped, and no board changes within a stop.
-  claim @market.stop == old @market.stop + 1 or identical(@market, old @market)
+  // However long a frame takes, it moves on by one stop at most, to the start of the open ground.
+  // No board changes within a stop.
+  claim identical(@market, old @market)
+    or (@market.is_one_stop_after(old @market) and @stride == 0.0)
+
+  // A frame that's no longer than the page allows can't carry the walker past a counter unseen.
+  claim if @market.stop != old @market.stop { old @stride >= counter or seconds > longest_frame }
+
+  // The walk stands still only at the bell, or while a browser waits at a counter.
+  spec stands_still = old @market.is_closed()
+    or (pace == :browse and old @stride >= counter and old @hurry_to <= old @market.stop)
+  claim if stands_still { identical(self, old self) }
+  claim if not stands_still and 0.001 <= seconds <= longest_frame and 0.0 <= old @stride <= 1.0 {
+    @market.stop == old @market.stop + 1 or @stride > old @stride
+  }
 
   if @market.is_closed() or @is_waiting(pace) { return }
   @stride += seconds / @seconds_per_stop(pace)
@@ -67,6 +103,9 @@ pub fn Stroll.hurry(edit self) {
 pub fn Stroll.press(edit self, shown: Exchange) -> Bool {
   claim result == (old @is_alongside() and old @market.offer() == shown)
   claim if result { @market.purse == shown.received } else { identical(self, old self) }
+  claim if result {
+    @market.is_one_trade_after(old @market) and @stride == old @stride
+  }
 
   @is_alongside() and @market.accept(shown)
 }

@@ -34,3 +34,26 @@ test "a very long frame moves on by one stall" {
   walk.advance(1000.0, :brisk)
   expect walk.market.stop == 1 and not walk.is_alongside()
 }
+
+// How many hundredths of a second it takes to get to this stop.
+fn Stroll.time_to(edit self, stop: Int, pace: Pace) -> Int {
+  var taken = 0
+  while @market.stop < stop {
+    @advance(0.001, pace)
+    taken += 1
+  }
+
+  taken / 10
+}
+
+test "each pace takes its own time over a stop, and hurrying ends at the next stall" {
+  var walk = Stroll([])
+  expect walk.time_to(1, :stroll) == 320
+  expect walk.time_to(2, :brisk) == 180
+
+  // Half of stop 2 goes by in a hurry, and then three tenths of stop 3.
+  walk.run(0.9, :brisk)
+  walk.hurry()
+  expect walk.time_to(3, :brisk) == 25
+  expect walk.time_to(4, :brisk) == 15 + 126
+}
