@@ -6,7 +6,11 @@ import ./market { Market, Trade, is_unbroken, purse_before }
 pub data Loop { key first: Size, last: Size, start: Purse, end: Purse }
   where first <= last and start.currency == end.currency
 
-pub fn Loop.gain(self) -> Int { @end.coins - @start.coins }
+pub fn Loop.gain(self) -> Int {
+  claim @start.coins + result == @end.coins
+
+  @end.coins - @start.coins
+}
 
 pub fn Loop.gain_text(self) -> Text { "{signed(@gain())} {@end.currency.noun(@gain())}" }
 
@@ -17,6 +21,18 @@ pub type Receipt {
   // The trades from this position on never got back to Suns.
   pub readonly open_from: Size,
   pub readonly total: Purse,
+}
+  // The loops and then the open stretch list every trade once, in order.
+  claim @open_from <= @trades.size and every it in @loops { it.last < @trades.size }
+  claim @loops.flat_map(it => @trades[it.first..it.last + 1]) + @trades[@open_from..] == @trades
+  claim every i, it in @loops { it.first == covered_by(@loops[..i]) }
+  claim @open_from == covered_by(@loops)
+  // So each printed sum starts from the purse that the one above it left.
+  claim is_unbroken(@trades) and @total == purse_before(@trades, @trades.size)
+
+// How many trades these loops take up, if each begins where the one before it ended.
+spec fn covered_by(loops: [Loop]) -> Int {
+  if loops.last() is some(it) { it.last + 1 } else { 0 }
 }
 
 pub fn Receipt.new(market: Market) -> Receipt {
@@ -35,6 +51,13 @@ pub fn Receipt.new(market: Market) -> Receipt {
     == market.trades.map(trade => trade.exchange.received).filter(purse => purse.is_home())
   claim every it in result.loops { is_true_of(it, market.trades) }
 
+  // A loop runs from Suns to the very next return to Suns, and the open stretch never returns.
+  claim every it in result.loops {
+    it.start.is_home() and stays_away(market.trades, it.first, it.last)
+  }
+
+  claim stays_away(market.trades, result.open_from, market.trades.size)
+
   (loops, open_from) = home_loops(market.trades)
   Receipt { trades: market.trades, loops, open_from, total: replay(market.trades) }
 }
@@ -43,6 +66,13 @@ spec fn is_true_of(found: Loop, trades: [Trade]) -> Bool {
   found.last < trades.size
     and found.start == trades[found.first].exchange.paid
     and found.end == trades[found.last].exchange.received
+}
+
+// Whether none of the trades from position `from` up to `to` gave Suns.
+spec fn stays_away(trades: [Trade], from: Int, to: Int) -> Bool {
+  every i, trade in trades {
+    if from <= i < to { not trade.exchange.received.is_home() }
+  }
 }
 
 // Works the purse out again from the opening one and the rates, as someone checking the receipt
