@@ -1,5 +1,5 @@
 // The day's trades, sorted into loops. A loop ends in the currency that it began with.
-import ./coins { Purse, opening_purse, signed }
+import ./coins { Currency, Purse, opening_purse, signed }
 import ./market { Market, Trade, is_unbroken, purse_before }
 
 // The trades from position `first` to `last`, including both.
@@ -107,22 +107,94 @@ fn home_loops(trades: [Trade]) -> (List<Loop>, Size) {
 
 // The loops that close away from home, as when Gulls become Ferns and then Gulls again. Once one
 // has closed, the currencies inside it are forgotten, so two loops may nest but never cross.
-pub fn side_loops(trades: [Trade]) -> List<Loop> {
-  claim every it in result { is_true_of(it, trades) }
+pub fn Receipt.side_loops(self) -> List<Loop> {
+  claim every it in result { is_true_of(it, @trades) }
+
+  // Each stays away from Suns, so it lies within one of the receipt's loops or its open stretch.
+  claim every it in result { stays_away(@trades, it.first, it.last + 1) }
+
+  // They're listed as they close, and a later one either follows an earlier one or surrounds it.
+  claim every later in 0..result.size {
+    every earlier in 0..later { follows_or_surrounds(result[later], result[earlier]) }
+  }
+
+  // None is missed. A stretch that comes back to its first currency is listed, unless it begins
+  // inside a loop that has already closed.
+  claim every last in 0..@trades.size {
+    every first in 0..=last {
+      if comes_back(@trades, first, last) { is_accounted_for(result, first, last) }
+    }
+  }
 
   var loops = List<Loop>(), trail = List<Size>()
-  for last, trade in trades {
+  for last, trade in @trades {
+    // The trail starts from Suns, and has each trade since then that isn't in a loop yet.
+    invariant purse_before(@trades, trail.first() else last).is_home()
+
+    invariant every step in trail { step < last and stays_away(@trades, step, last) }
+    invariant every step in trail {
+      every it in loops { step < it.first or it.last < step }
+    }
+
+    invariant every step in 0..last {
+      if stays_away(@trades, step, last) {
+        trail.has(step) or any it in loops { it.first <= step <= it.last }
+      }
+    }
+
+    // It's in order, and never comes to the same currency twice.
+    invariant every j in 0..trail.size {
+      every i in 0..j {
+        trail[i] < trail[j] and held(@trades, trail[i]) != held(@trades, trail[j])
+      }
+    }
+
+    invariant every step in trail { held(@trades, step) != held(@trades, last) }
+
+    // The claims hold of the trades so far.
+    invariant every it in loops {
+      it.last < last and stays_away(@trades, it.first, it.last + 1)
+    }
+
+    invariant every later in 0..loops.size {
+      every earlier in 0..later { follows_or_surrounds(loops[later], loops[earlier]) }
+    }
+
+    invariant every to in 0..last {
+      every from in 0..=to {
+        if comes_back(@trades, from, to) { is_accounted_for(loops, from, to) }
+      }
+    }
+
     trail.push(last)
     end = trade.exchange.received
     depth =
-      trail.find_where(step => trades[step].exchange.paid.currency == end.currency) else continue
+      trail.find_where(step => @trades[step].exchange.paid.currency == end.currency) else continue
     first = trail[depth]
     if not end.is_home() {
-      loops.push(Loop { first, last, start: trades[first].exchange.paid, end })
+      loops.push(Loop { first, last, start: @trades[first].exchange.paid, end })
     }
 
     trail.truncate(depth)
   }
 
   loops
+}
+
+spec fn held(trades: [Trade], count: Int) -> Currency { purse_before(trades, count).currency }
+
+spec fn follows_or_surrounds(later: Loop, earlier: Loop) -> Bool {
+  earlier.last < later.last and (earlier.last < later.first or later.first < earlier.first)
+}
+
+spec fn comes_back(trades: [Trade], first: Size, last: Size) -> Bool {
+  first <= last < trades.size
+    and trades[first].exchange.paid.currency == trades[last].exchange.received.currency
+    and stays_away(trades, first, last + 1)
+}
+
+spec fn is_accounted_for(loops: [Loop], first: Size, last: Size) -> Bool {
+  any it in loops {
+    (it.first == first and it.last == last) or it.first <= first <= it.last < last
+  }
 }

@@ -3,10 +3,10 @@ import ./coin_art { CoinIcon }
 import ./coins { Purse, opening_purse }
 import ./loop_art { LoopArt }
 import ./market { Trade, stall_at }
-import ./receipt { Loop, Receipt, side_loops }
+import ./receipt { Loop, Receipt }
 
 pub view ReceiptPaper(receipt: Receipt, title: Str) {
-  asides = side_loops(receipt.trades)
+  asides = receipt.side_loops()
 
   <article class="receipt" aria-label="Receipt">
     <h2>{title}</h2>
