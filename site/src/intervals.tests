@@ -52,6 +52,14 @@ test "a link opens its day, and a bad one opens the first" {
     .ends_with("on day 1.")
 }
 
+test "a link gives the same day in a browser as it does in the other tests" {
+  tab = open_quietly()
+  for (day, par) in [(2, 209), (3, 228), (12, 254), (365, 222), (9999, 202)] {
+    tab.visit("/?day={day}")
+    expect text_of(tab, ".goals p") == "Your rival, the old hand, makes {par} on day {day}."
+  }
+}
+
 expect [99, 100, 206, 207, 208].map(coins => verdict(Purse { currency: :sun, coins }, 207)) == [
   "Home, but poorer",
   "Home with what you brought",
