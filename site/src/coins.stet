@@ -17,7 +17,11 @@ pub data Purse { currency: Currency, coins: Int } where coins >= 1
 
 pub const opening_purse = Purse { currency: :sun, coins: 100 }
 
-pub fn Purse.is_home(self) -> Bool { @currency == opening_purse.currency }
+pub fn Purse.is_home(self) -> Bool {
+  claim result == (@currency == :sun)
+
+  @currency == opening_purse.currency
+}
 
 pub fn Purse.text(self) -> Text { "{@coins.with_commas()} {@currency.noun(@coins)}" }
 

@@ -17,6 +17,12 @@ pub data Day { number: DayNumber, news: List<News>, par: Int }
 
 // Draws news at random until it makes a good day.
 pub fn Day.new(number: DayNumber) -> Day {
+  claim result.number == number
+
+  // Par can be reached by the rules, since the old hand reaches it, and it doubles the purse.
+  claim old_hand.play(result.news).purse == Purse { currency: :sun, coins: result.par }
+  claim result.par >= 200
+
   var rng = random.new(number)
   loop {
     news = draw_news(edit rng)
@@ -70,5 +76,13 @@ pub fn Day.star_goals(self) -> List<Int> {
 }
 
 pub fn Day.stars(self, purse: Purse) -> Int {
+  claim 0 <= result <= 3
+  claim if not purse.is_home() { result == 0 }
+
+  // Any profit earns a star, nothing less does, and matching the old hand earns all three.
+  claim if purse.is_home() and @par >= 200 {
+    (result > 0) == (purse.coins > 100) and (purse.coins < @par or result == 3)
+  }
+
   if purse.is_home() { @star_goals().count(goal => purse.coins >= goal) } else { 0 }
 }

@@ -200,7 +200,11 @@ fn after_news(board: Board, news: [News], stop: Stop) -> Board {
 pub fn Market.landed_news(self) -> List<News> { @news.filter(item => item.lands <= @stop) }
 
 // The same market, as it would go on if no more ships came in.
-pub fn Market.as_known(self) -> Market { Market { ..self, news: @landed_news() } }
+pub fn Market.as_known(self) -> Market {
+  claim identical(result, Market { ..self, news: @news.filter(item => item.lands <= @stop) })
+
+  Market { ..self, news: @landed_news() }
+}
 
 // The news that this stall has yet to hear.
 pub fn Market.unheard(self, stall: Stall) -> List<News> {
@@ -215,6 +219,13 @@ pub fn Market.worth(self, currency: Currency) -> Worth {
 
 // How much better than the harbor's price a rate is, to the nearest percent.
 pub fn Market.edge(self, quote: Quote) -> Int {
+  spec paid = @worth(quote.takes)
+  spec fetched = quote.rate * @worth(quote.gives)
+  claim -paid <= 2 * (fetched - (100 + result) * paid) < paid
+
+  // What's marked as a bargain fetches more than it costs, at the harbor's prices.
+  claim if result > 0 { fetched > 100 * paid }
+
   given = @worth(quote.takes)
   (2 * quote.rate * @worth(quote.gives) + given) / (2 * given) - 100
 }

@@ -40,6 +40,8 @@ fn suns_per_coin(boards: [Board]) -> List<F64> {
 }
 
 pub fn play(news: [News]) -> Market {
+  claim result.is_closed() and result.news == news
+
   var market = Market(news)
   while not market.is_closed() {
     if choice(market) is some(offer) { _ = market.accept(offer) }

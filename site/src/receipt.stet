@@ -95,6 +95,9 @@ fn home_loops(trades: [Trade]) -> (List<Loop>, Size) {
   for last, trade in trades {
     invariant start.coins == opening_purse.coins + loops.sum(it => it.gain())
 
+    // The open stretch is empty exactly when the purse is in Suns.
+    invariant first <= last and (first == last) == purse_before(trades, last).is_home()
+
     end = trade.exchange.received
     if end.is_home() {
       loops.push(Loop { first, last, start, end })
