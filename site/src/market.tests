@@ -111,13 +111,15 @@ test "a changer acts on all of the news that comes at one stop" {
   expect (board.forward, board.back) == (165, 59)
 }
 
-test "a changer who has heard all the news offers no bargain" (
+test "a changer who has heard all the news goes by the harbor, and offers no bargain" (
   number: DayNumber,
   presses: [Bool; 40],
 ) {
   for market in moments(Day(number).news, presses) {
     for board in market.boards {
       if not market.unheard(board.stall).is_empty() { continue }
+      expect board.first_worth == market.worth(board.stall.first)
+      expect board.second_worth == market.worth(board.stall.second)
       expect board.quotes().all(quote => market.edge(quote) < 0)
     }
   }

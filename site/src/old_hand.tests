@@ -1,4 +1,5 @@
-import ./helpers { gulls_rise, played }
+import ./days { Day, DayNumber }
+import ./helpers { gulls_rise, moments, played }
 
 expect play([]).trades.is_empty()
 
@@ -12,4 +13,13 @@ test "the old hand doesn't act on news that hasn't landed" {
   later_rise = News { ..gulls_rise, lands: 6 }
   expect choice(played([later_rise], [], until: 5)) is none
   expect choice(played([gulls_rise], [], until: 5)) is not none
+}
+
+test "on any day, the old hand chooses as if no more ships were coming" (
+  number: DayNumber,
+  presses: [Bool; 40],
+) {
+  for market in moments(Day(number).news, presses) {
+    expect choice(market) == choice(market.as_known())
+  }
 }

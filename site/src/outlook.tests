@@ -1,4 +1,5 @@
-import ./helpers { gulls_rise, played }
+import ./days { Day, DayNumber }
+import ./helpers { gulls_rise, moments, played }
 import ./news { News }
 
 test "the walker beats the runner to some stalls and not to others" {
@@ -40,4 +41,57 @@ test "whoever heeds the warnings finishes in Suns" (presses: [Bool; 40]) {
   }
 
   expect market.purse.is_home()
+}
+
+// Tries every way of playing from here, with the real offers.
+fn can_end_in_suns(take market: Market) -> Bool {
+  if market.purse.is_home() or market.is_closed() { return market.purse.is_home() }
+  can_after_trading(market) or can_after_passing(market)
+}
+
+fn can_after_trading(take market: Market) -> Bool {
+  var next = market
+  offer = next.offer() else return false
+  next.accept(offer) and can_end_in_suns(next)
+}
+
+fn can_after_passing(take market: Market) -> Bool {
+  var next = market
+  next.walk_on()
+  can_end_in_suns(next)
+}
+
+test "a warning is given exactly when trying every way of playing bears it out" (
+  number: DayNumber,
+  presses: [Bool; 40],
+) {
+  for market in moments(Day(number).news, presses) {
+    (by_passing, by_trading) = (can_after_passing(market), can_after_trading(market))
+    given = warning(market)
+    expect (given == :stranded) == (not by_passing and not by_trading)
+    expect (given == :last_chance) == (by_trading and not by_passing)
+    expect (given == :dead_end) == (by_passing and not by_trading and market.offer() is not none)
+  }
+}
+
+// Walks to the stall's next chance of a deal, and watches its board on the way.
+fn finds_it_unchanged(market: Market, stall: Stall) -> Bool {
+  var future = market.as_known()
+  while not future.is_closed() and future.boards[Int(stall)] == market.boards[Int(stall)] {
+    if stall_at(future.stop) == stall and not future.has_traded_here() { return true }
+    future.walk_on()
+  }
+
+  false
+}
+
+test "a bargain is solid exactly when it lasts until the walker gets there" (
+  number: DayNumber,
+  presses: [Bool; 40],
+) {
+  for market in moments(Day(number).news, presses) {
+    for stall in Stall.all {
+      expect beats_the_news(market, stall) == finds_it_unchanged(market, stall)
+    }
+  }
 }
