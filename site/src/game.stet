@@ -21,6 +21,11 @@ pub var pace = Pace.stroll
 // This is true while the old hand walks in the player's place.
 pub var is_watching = false
 
+// The walk is always through the news of the day that's named, and its result is shown only at the
+// bell.
+tested claim @walk.market.news == @day.news
+tested claim (@phase == :closed) == @walk.market.is_closed()
+
 // The walk changes in every frame, so views that don't move follow these.
 pub live market = @walk.market
 pub live is_alongside = @walk.is_alongside()
