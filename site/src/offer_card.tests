@@ -75,3 +75,44 @@ test "the card warns before a trade, or a pass, that would strand the purse" {
   walk_on(tab, 1)
   expect text_of(tab, ".caution") == "There's no way back to Suns before the bell."
 }
+
+test "news that's due at the next stall is on its board before the offer can be taken" {
+  // Kofi hears of Embers at stop 7, just as the walker comes by with some.
+  tab = browse()
+  walk_on(tab, 4)
+  tab.click("Trade")
+  walk_on(tab, 2)
+  expect tab.attribute(css("#stall-kofi .line.held"), "aria-label") == "Embers to Moons at 0.88"
+  tab.click("Walk on")
+  var cards = List<Text>()
+  for _ in 0..15 {
+    wait(100ms)
+    card = "{text_of(tab, ".terms h2")}, {text_of(tab, ".swap")}"
+    card_and_button = if tab.is_enabled("Trade") { card } else { "{card}, not yet" }
+    if cards.last() != card_and_button { cards.push(card_and_button) }
+  }
+
+  expect cards == [
+    "Petra offers, 86 Embers → 116 Gulls",
+    "Coming up: Kofi, 86 Embers → 91 Moons, not yet",
+    "Kofi offers, 86 Embers → 91 Moons",
+  ]
+}
+
+test "a click that begins at one stall and ends at the next doesn't trade" {
+  tab = open_quietly()
+  tab.click("Start")
+  wait(3.2s * 4 + 2s)
+  expect text_of(tab, ".terms h2") == "Nell offers"
+  tab.hover("Trade")
+  tab.pointer_down()
+  wait(3.2s)
+  expect text_of(tab, ".terms h2") == "Idris offers"
+  tab.pointer_up()
+  expect text_of(tab, ".purse") == "100 Suns"
+
+  tab.hover("Trade")
+  tab.pointer_down()
+  tab.pointer_up()
+  expect text_of(tab, ".purse") == "122 Gulls"
+}

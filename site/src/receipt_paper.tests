@@ -1,4 +1,4 @@
-import test_tabs { css }
+import test_tabs { BrowserTab, css }
 import ./tabs { browse, finish_day, text_of, walk_on }
 
 with test_tabs
@@ -58,4 +58,58 @@ test "a day without trades still gets a receipt" {
   finish_day(tab, [])
   expect tab.is_visible("No trades were made, so there are no loops to draw.")
   expect text_of(tab, ".balance strong") == "100 Suns | 100 Suns"
+}
+
+test "side loops are printed once each, under the stretch that they're in" {
+  // Suns, Moons, Gulls, Moons and Suns, and then Embers, Gulls, Ferns and Embers.
+  tab = browse()
+  finish_day(tab, [0, 1, 11, 20, 24, 26, 32, 33])
+  expect text_of(tab, ".loop:not(.unclosed) .side-loop p") == "Side loop, trades 2 to 3: +10 Moons"
+  expect text_of(tab, ".unclosed .side-loop p") == "Side loop, trades 6 to 8: −18 Embers"
+}
+
+// Checks the offer card against the purse and the board alongside, with nothing but what's on the
+// screen. Returns the sum and the purse that the card promises.
+fn read_offer(tab: BrowserTab) -> (Text, Text) {
+  [paid, promised] = tab.texts(css(".amount")) else panic("no offer")
+  line = tab.attribute(css(".current .line.held"), "aria-label") else panic("no board")
+  [_, "to", gives, "at", rate] = line.words().list() else panic("{line}")
+  coins = paid.cut(' ').0
+  hundredths = number_in(coins) * number_in(rate)
+  expect paid == text_of(tab, ".purse")
+  expect promised == "{(hundredths / 100).with_commas()} {gives}"
+
+  cents = (hundredths % 100).zero_pad(2)
+  sum = "{coins} × {rate} = {(hundredths / 100).with_commas()}.{cents}"
+  rounding = if cents == "00" { "with nothing to round" } else { "less 0.{cents} for rounding" }
+  expect text_of(tab, ".rounding") == "{sum}, {rounding}"
+  (sum, promised)
+}
+
+fn number_in(figures: Str) -> Int {
+  figures.replace(",", "").replace(".", "").to_int() else panic("{figures}")
+}
+
+test "each press gives what the board and the card said, and the receipt lists just those" {
+  set_time_limit(120s)
+
+  // The first of these trades at every stall, and the others walk past some.
+  (day, gap) = each((2, 41), (12, 3), (365, 4), (9999, 7))
+  tab = browse(address: "/?day={day}")
+  var sums = List<Text>(), purses = List<Text>()
+  for stall in 1..=40 {
+    if stall % gap != 0 and tab.is_enabled("Trade") {
+      (sum, promised) = read_offer(tab)
+      tab.press("space")
+      expect text_of(tab, ".purse") == promised
+      sums.push(sum)
+      purses.push(promised)
+    }
+
+    walk_on(tab, 1)
+  }
+
+  expect sums.size >= 8
+  expect tab.texts(css(".sum")) == sums and tab.texts(css(".got")) == purses
+  expect tab.texts(css(".balance strong")) == ["100 Suns", purses.last() else "100 Suns"]
 }
