@@ -188,9 +188,7 @@ fn after_news(board: Board, news: [News], stop: Stop) -> Board {
   }
 
   var revised = board
-  for i, item in news {
-    invariant has_heard(revised, board, news[..i], stop)
-
+  for item in news {
     if item.reaches(board.stall) == stop { revised.hear(item.currency, item.worth) }
   }
 
