@@ -15,7 +15,7 @@ purse at its rate. Finish in Suns with more than you brought, and the receipt dr
 It's written in Stet, whose pages are experimental, and has been tried only in Chromium.
 
     stet run --watch    # serves the page
-    stet test
+    stet test           # with --scripts, it also draws all 9,999 days
     stet prove
 
 ## The rules
@@ -36,6 +36,9 @@ The brief left these open:
 - A loop runs from Suns back to Suns. A return to another currency on the way is drawn as a side
   loop. Loops may nest, but a stretch that begins inside a finished loop and ends outside it isn't
   counted as another.
+- The ledger keeps each day's most Suns and most stars. Only a finish in Suns is written down, and
+  never the old hand's.
+- A numbered day's news and par never change, since links and saved results rely on them.
 
 ## What's proved
 
@@ -45,24 +48,52 @@ For any news and any presses:
   coin. A purse is never empty.
 - A press trades exactly when you're alongside and the offer that it carries still stands. The purse
   then becomes what that offer said. Otherwise nothing changes, and a second press can't trade back.
-- A trade lowers the rate that was used, and touches no other board. Walking changes a board only at
-  the stop when news of one of its currencies is due there. It never changes the purse or skips a
-  stall.
+- A trade takes 5% off the rate that was used, rounded down, and changes no other rate.
+- News reaches a stall 2 to 10 stops after it lands, by the stall's distance from the harbor. At
+  that stop, if the stall deals in that currency, the changer takes the new price and chalks both
+  lines at the fair rate less the cut. Walking changes no other board, and never the purse.
+- Those are the only ways in which a walk changes its market. That's claimed of every method of
+  `Market`, and of `Stroll`, which the page calls, including methods that are added later.
+- Every stop begins on open ground, and an offer never changes while it can be taken.
+- However late a frame comes, the page never carries the walker past a stall without a frame
+  alongside it.
 - Swapping there and back at one board's rates always loses.
-- The receipt's total, which is worked out again from the opening purse and the rates, is the final
-  purse. Every return to Suns ends a loop on it, each loop's figures are those of real trades, and
-  if you finish in Suns, the loops' gains and losses add up to your profit.
-- Recording a result never lowers or drops one that's in the ledger.
+- The receipt's loops and its open stretch list every trade once, in order, and each trade pays what
+  the one before it left. Its total, which is worked out again from the opening purse and the rates,
+  is the final purse.
+- Each loop runs from Suns to the next return to Suns, and has the figures of real trades. If you
+  finish in Suns, the loops' gains and losses add up to your profit.
+- The side loops are all found, each once, with the figures of real trades. They never cross or pass
+  through Suns.
+- A rate's percentage is the nearest to how it compares with the harbor's prices. Finding those
+  prices in the news is only tested.
+- Recording a finish in Suns leaves that day's line with the most Suns and the most stars so far. It
+  never lowers or drops a result, or touches another day's. The day that's suggested is the first
+  without a star, if there is one.
+- On a numbered day, any profit in Suns earns a star, nothing less does, and matching the old hand
+  earns all three.
+
+The proofs stop at the rules' files, apart from the one about late frames, which relies on Stet's
+experimental model of a page. They're about calls that return, and none says that a call can't
+panic.
+
+That a day can be won is checked on every call: news is drawn until the old hand, playing by the
+rules, at least doubles the purse, and that result is proved to be the day's par.
 
 ## What's only tested
 
 - All that the page shows: that the boards, the offer card and the receipt print the right figures,
   that the arrows and runners are drawn in the right places, and that a button or a key sends the
-  offer that's on the screen. The shapes of the chalk figures were checked by eye.
-- When news is due at each stall, that it does arrive, and what the new rates are.
-- That the side loops are all found, and that the bargain marks and the warnings are right.
-- That a day can be won. Days are drawn at random until the old hand doubles the purse, and only a
-  sample of the 9,999 is tested.
+  offer that's on the screen. Four whole days are checked from the screen alone. The shapes of the
+  chalk figures were checked by eye.
+- That the page gives the rules the right day's news, and records your result at the bell and never
+  the old hand's.
+- How long each pace takes, changing pace, pausing, and watching or leaving the old hand.
+- That the warnings and the solid bargain marks are right, and that the old hand uses no news that
+  hasn't landed, on a sample of days. The warnings suppose that the purse is large enough to trade.
+- The opening prices, the changers' cuts, and the goals for two and three stars.
+- That drawing a day comes to an end, and that its news and par haven't changed. test/every_day.stet
+  checks all 9,999 days in native code, and page tests check six pars in the browser's.
 - Saving the ledger, the keys, and the layout on a phone. No test listens to the sound.
 
 ## The code
