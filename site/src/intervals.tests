@@ -1,4 +1,4 @@
-import test_tabs { css, open_tab, wait }
+import test_tabs { becomes_true, css, open_tab, wait }
 import ./tabs { browse, finish_day, open_quietly, text_of }
 
 with test_tabs
@@ -25,6 +25,22 @@ test "a purse of the wrong coins wins nothing, however full" {
   tab.click("Try this day again")
   wait(2s)
   expect text_of(tab, ".amount") == "100 Suns | 78 Moons"
+}
+
+test "a click that's just too late for the last stall leaves the receipt on the screen" {
+  tab = open_quietly()
+  tab.click("Brisk")
+  tab.click("Start")
+  wait(1.8s * 29 + 1s)
+  tab.click("Trade")
+  wait(1.8s * 10)
+  expect text_of(tab, ".terms h2") == "Zeno offers"
+  tab.hover("Trade")
+  expect becomes_true(2s, () => tab.count(css(".receipt")) == 1)
+  wait(200ms)
+  tab.pointer_down()
+  tab.pointer_up()
+  expect text_of(tab, ".receipt h2") == "Your receipt for day 1"
 }
 
 test "the old hand makes what the first screen says" {
