@@ -43,6 +43,32 @@ test "a click that's just too late for the last stall leaves the receipt on the 
   expect text_of(tab, ".receipt h2") == "Your receipt for day 1"
 }
 
+test "however a day ends, no button drops the receipt in the first moments after the bell" {
+  // These end in a win, with the wrong coins, and with the old hand's receipt.
+  (opening, trades) = each(("Start", 2), ("Start", 1), ("Watch the old hand", 0))
+  tab = open_quietly()
+  tab.click("Brisk")
+  tab.click(opening)
+  wait(1.8s * 4 + 1s)
+  for _ in 0..trades {
+    tab.click("Trade")
+    wait(1.8s * 10)
+  }
+
+  expect becomes_true(90s, () => tab.count(css(".receipt")) == 1)
+  receipt = text_of(tab, ".receipt")
+  for _ in 0..3 {
+    for label in tab.texts(css(".panel button")) {
+      if tab.is_enabled(label) { tab.click(label) }
+      expect text_of(tab, ".receipt") == receipt
+    }
+
+    wait(400ms)
+  }
+
+  expect tab.texts(css(".panel button")).all(label => tab.is_enabled(label))
+}
+
 test "the old hand makes what the first screen says" {
   tab = open_quietly()
   expect text_of(tab, ".goals p") == "Your rival, the old hand, makes 207 on day 1."
