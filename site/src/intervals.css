@@ -1,4 +1,4 @@
-.choices { display: grid; gap: .5rem }
+.choices { display: grid; gap: .5rem; margin: 0; padding: 0; border: 0 }
 .choices .primary { min-height: 3rem; font-size: 1.1rem; font-weight: 700 }
 
 .outcome { display: grid; gap: .4rem; padding: 1.5rem 0 .5rem; outline: none; text-align: center }

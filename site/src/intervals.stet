@@ -15,6 +15,15 @@ pub view Welcome() {
 }
 
 pub view Outcome() {
+  // The choices appear where Trade and Walk on were, so a click that was meant for the last stall
+  // would throw the receipt away. Like the open ground before a stall, this moment catches it.
+  var is_too_soon = true
+
+  task let_late_clicks_pass {
+    await sleep(1s)
+    @is_too_soon = false
+  }
+
   purse = game.market.purse
 
   // The focus comes here and not to a button, which a last press of Space would set off.
@@ -29,7 +38,7 @@ pub view Outcome() {
     }
   </section>
   <Goals day={game.day}/>
-  <div class="choices">
+  <fieldset class="choices" aria-label="What next" disabled={@is_too_soon}>
     has_won = not game.is_watching and game.day.stars(purse) > 0
     if has_won and game.day.next() is some(next) {
       <button class="primary" on.click={game.open_day(next)}>"On to day {next}"</button>
@@ -38,7 +47,7 @@ pub view Outcome() {
       if game.is_watching { "Play this day" } else { "Try this day again" }
     </button>
     <button on.click={game.watch()}>"Watch the old hand"</button>
-  </div>
+  </fieldset>
 }
 
 fn verdict(purse: Purse, par: Int) -> Text {

@@ -55,7 +55,8 @@ test "however a day ends, no button drops the receipt in the first moments after
     wait(1.8s * 10)
   }
 
-  expect becomes_true(90s, () => tab.count(css(".receipt")) == 1)
+  wait(1.8s * (35 - 10 * trades))
+  expect becomes_true(5s, () => tab.count(css(".receipt")) == 1)
   receipt = text_of(tab, ".receipt")
   for _ in 0..3 {
     for label in tab.texts(css(".panel button")) {
