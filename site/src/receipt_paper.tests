@@ -113,3 +113,11 @@ test "each press gives what the board and the card said, and the receipt lists j
   expect tab.texts(css(".sum")) == sums and tab.texts(css(".got")) == purses
   expect tab.texts(css(".balance strong")) == ["100 Suns", purses.last() else "100 Suns"]
 }
+
+test "a phone on its side shows what each trade gave" {
+  tab = browse()
+  finish_day(tab, [4, 14])
+  tab.resize(844, 390)
+  paper = tab.bounding_box(css(".receipt"))
+  for got in tab.bounding_boxes(css(".got")) { expect got.x + got.width <= paper.x + paper.width }
+}
