@@ -1,5 +1,5 @@
 import test_tabs { BrowserTab, css }
-import ./tabs { browse, finish_day, text_of, walk_on }
+import ./tabs { browse, finish_day, text_of, walk_on, windows_where }
 
 with test_tabs
 
@@ -114,10 +114,11 @@ test "each press gives what the board and the card said, and the receipt lists j
   expect tab.texts(css(".balance strong")) == ["100 Suns", purses.last() else "100 Suns"]
 }
 
-test "a phone on its side shows what each trade gave" {
+test "in any window, every figure of a long receipt is on the paper and clear of the next" {
+  set_time_limit(120s)
   tab = browse()
-  finish_day(tab, [4, 14])
-  tab.resize(844, 390)
-  paper = tab.bounding_box(css(".receipt"))
-  for got in tab.bounding_boxes(css(".got")) { expect got.x + got.width <= paper.x + paper.width }
+  finish_day(tab, [4, 14, 15, 16, 17, 21, 25, 30, 31, 32, 33, 36])
+  expect tab.count(css(".sum")) == 12 and tab.count(css(".side-loop")) == 2
+  parts = ["html", ".tray", ".receipt", ".receipt li", ".receipt li > span", ".side-loop"]
+  expect windows_where(tab, () => parts.any(part => tab.overflows_horizontally(css(part)))) == []
 }

@@ -34,3 +34,21 @@ pub fn finish_day(tab: BrowserTab, presses: [Int]) {
     walk_on(tab, 1)
   }
 }
+
+// The width and height that a browser leaves for the page.
+const windows: List<(Int, Int)> = [
+  // Phones, upright and then on their sides.
+  (320, 568), (375, 660), (430, 740), (640, 360), (667, 375), (844, 390), (932, 430),
+  // Tablets.
+  (601, 900), (768, 950), (820, 1100), (1024, 690),
+  // Half of a computer's screen, and then all of it.
+  (683, 650), (720, 790), (960, 521), (960, 970), (1280, 560), (1920, 950),
+]
+
+// Tries each size of window, and lists those in which something is wrong.
+pub fn windows_where(tab: BrowserTab, is_wrong: fn() -> Bool) -> List<(Int, Int)> {
+  windows.filter(((width, height)) => {
+    tab.resize(width, height)
+    is_wrong()
+  })
+}
