@@ -20,6 +20,7 @@ h1 { margin-right: auto; font-size: 1.25rem; font-style: italic }
 @media (max-height: 520px) {
   header { padding-block: .1rem }
   .panel { gap: .4rem; padding-top: 0 }
+  .tray { padding: .5rem }
 }
 
 /* On an upright phone or tablet, the square goes on top and the page scrolls. */

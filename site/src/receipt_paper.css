@@ -1,6 +1,7 @@
 .receipt {
   --ink: #33291f;
   --tone: #6d6152;
+  container-type: inline-size;
   width: min(100%, 42rem);
   margin: auto;
   padding: 2rem clamp(.9rem, 4%, 2rem) 2.25rem;
@@ -29,11 +30,13 @@ h3 strong, .side-loop strong, svg { color: var(--tone) }
 svg { overflow: visible }
 
 ol { padding-left: 1.7rem; font-size: .925rem; font-variant-numeric: tabular-nums }
-li { margin: .2rem 0; white-space: nowrap }
+li { margin: .2rem 0 }
 li::marker { color: var(--tone); font-weight: 700 }
-li span { display: inline-block }
-.changer { width: 16%; font-style: italic }
-.sum { width: 50% }
+
+/* The torn edge would cut off a line that's too long, so a line wraps between its parts. */
+li span { display: inline-block; white-space: nowrap }
+.changer { min-width: max(16%, 3em); font-style: italic }
+.sum { min-width: max(48%, 9.6em) }
 .got { font-weight: 600 }
 .got :global(svg) { margin-right: .3em }
 
@@ -42,7 +45,7 @@ li span { display: inline-block }
 
 @keyframes unroll { from { opacity: 0; translate: 0 3rem } }
 
-@media (max-width: 600px) {
+@container (max-width: 33rem) {
   .loop { grid-template-columns: 1fr }
   .loop > svg { width: 10.5rem; margin: auto }
   ol { font-size: .8rem }
