@@ -116,3 +116,10 @@ test "a click that begins at one stall and ends at the next doesn't trade" {
   tab.pointer_up()
   expect text_of(tab, ".purse") == "122 Gulls"
 }
+
+test "half of a computer's screen shows the Trade button without scrolling" {
+  tab = browse()
+  tab.resize(720, 790)
+  button = tab.bounding_box("Trade")
+  expect button.y + button.height <= 790.0
+}
