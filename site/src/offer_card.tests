@@ -1,5 +1,5 @@
 import test_tabs { css, wait }
-import ./tabs { browse, open_quietly, text_of, walk_on }
+import ./tabs { browse, is_in_view, open_quietly, text_of, walk_on, windows_where }
 
 with test_tabs
 
@@ -117,9 +117,12 @@ test "a click that begins at one stall and ends at the next doesn't trade" {
   expect text_of(tab, ".purse") == "122 Gulls"
 }
 
-test "half of a computer's screen shows the Trade button without scrolling" {
+test "in any window, the purse, the offer, its buttons and a warning show without scrolling" {
+  set_time_limit(120s)
   tab = browse()
-  tab.resize(720, 790)
-  button = tab.bounding_box("Trade")
-  expect button.y + button.height <= 790.0
+  tab.click("Trade")
+  walk_on(tab, 38)
+  parts = ".purse, .swap, .rounding, .buttons, .caution"
+  expect tab.count(css(parts)) == 5
+  expect windows_where(tab, window => not is_in_view(tab, parts, window)) == []
 }

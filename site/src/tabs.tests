@@ -1,5 +1,5 @@
 // Steps that the page tests share.
-import test_tabs { BrowserTab, css, open_tab, wait }
+import test_tabs { BoundingBox, BrowserTab, css, open_tab, wait }
 
 // Sound would move a test to Chromium, where a whole day takes half a minute.
 pub fn open_quietly(address: Str = "/") -> BrowserTab {
@@ -46,9 +46,17 @@ const windows: List<(Int, Int)> = [
 ]
 
 // Tries each size of window, and lists those in which something is wrong.
-pub fn windows_where(tab: BrowserTab, is_wrong: fn() -> Bool) -> List<(Int, Int)> {
+pub fn windows_where(tab: BrowserTab, is_wrong: fn(BoundingBox) -> Bool) -> List<(Int, Int)> {
   windows.filter(((width, height)) => {
     tab.resize(width, height)
-    is_wrong()
+    is_wrong(BoundingBox { x: 0.0, y: 0.0, width: F64(width), height: F64(height) })
+  })
+}
+
+// Whether all that matches the selector lies wholly within the frame.
+pub fn is_in_view(tab: BrowserTab, selector: Str, frame: BoundingBox) -> Bool {
+  tab.bounding_boxes(css(selector)).all(box => {
+    frame.x <= box.x and box.x + box.width <= frame.x + frame.width
+      and frame.y <= box.y and box.y + box.height <= frame.y + frame.height
   })
 }
