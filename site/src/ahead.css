@@ -7,4 +7,4 @@ li { margin: 0; padding: .15rem .2rem; border-radius: 6px; background: var(--sla
 .good { border-color: var(--gain); color: var(--gain) }
 .lasting .good { border-style: solid; background: var(--gain); color: #0d2a18; font-weight: 700 }
 
-@media (max-width: 1000px), (max-height: 520px) { .ahead { display: grid } }
+@media (max-width: 1000px), (max-height: 540px) { .ahead { display: grid } }

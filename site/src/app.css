@@ -17,13 +17,14 @@ h1 { margin-right: auto; font-size: 1.25rem; font-style: italic }
 .segmented { align-self: start; flex: none }
 .pace-hint { margin: auto 0 -.6rem; color: var(--faint-chalk); font-size: .8rem }
 
-@media (max-height: 520px) {
+@media (max-height: 540px) {
   header { padding-block: .1rem }
   .panel { gap: .4rem; padding-top: 0 }
   .tray { padding: .5rem }
 }
 
-/* On an upright phone or tablet, the square goes on top and the page scrolls. */
+/* On an upright phone or tablet, the square goes on top and the page scrolls. It leaves just enough
+   room for the purse and the offer, which have their small style in these windows. */
 @media (max-width: 1000px) and (orientation: portrait), (max-width: 600px) {
   main { grid-template: "header" auto "stage" auto "panel" 1fr / minmax(0, 1fr); height: auto; min-height: 100dvh }
   header { padding: .25rem .25rem .25rem .75rem }

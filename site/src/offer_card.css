@@ -24,7 +24,7 @@ kbd { padding: 0 .35em; border: 1px solid; background: none; color: inherit; fon
 
 @media (hover: none) and (pointer: coarse) { kbd { display: none } }
 
-@media (max-width: 600px), (max-height: 520px) {
+@media (max-width: 1000px) and (orientation: portrait), (max-width: 600px), (max-height: 540px) {
   .offer { padding: .4rem .6rem .6rem }
   .terms { gap: 0; height: 6rem }
   .swap { font-size: 1rem }

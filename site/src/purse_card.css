@@ -6,7 +6,7 @@
 .stops span:nth-child(10n):not(:last-child) { margin-right: 5px }
 .stops .past { background: #f7d774 }
 
-@media (max-width: 600px), (max-height: 520px) {
+@media (max-width: 1000px) and (orientation: portrait), (max-width: 600px), (max-height: 540px) {
   section { display: grid; grid-template-columns: auto 1fr; align-items: center; column-gap: .75rem }
   .purse { font-size: 1.4rem; white-space: nowrap }
   .worth { font-size: .75rem; line-height: 1.2; text-align: right }
