@@ -69,3 +69,9 @@ test "the ledger pauses the walk, and takes only a real day's number" {
   tab.click("Go")
   expect tab.address() == "/?day=40" and tab.is_visible("Start")
 }
+
+test "the ledger's headings can be read in full" {
+  tab = open_quietly()
+  tab.click("Ledger")
+  expect not tab.overflows_horizontally(css("th, th *"))
+}
