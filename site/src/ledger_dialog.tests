@@ -1,7 +1,7 @@
 import json
 import test_tabs { BrowserTab, css, wait }
 import ./ledger { Entry, Ledger }
-import ./tabs { browse, finish_day, open_quietly, text_of }
+import ./tabs { browse, finish_day, open_quietly, text_of, windows_where }
 
 with test_tabs
 
@@ -70,8 +70,11 @@ test "the ledger pauses the walk, and takes only a real day's number" {
   expect tab.address() == "/?day=40" and tab.is_visible("Start")
 }
 
-test "the ledger's headings can be read in full" {
+test "in any window, no heading or figure in the ledger is cut short" {
   tab = open_quietly()
+  widest = Entry { day: 9999, suns: 888, par: 888, stars: 3 }
+  tab.store(:local, "ledger", json.encode(Ledger { entries: [widest] }))
   tab.click("Ledger")
-  expect not tab.overflows_horizontally(css("th, th *"))
+  expect tab.texts(css("th")) == ["Day", "Best", "Rival", "Stars"]
+  expect windows_where(tab, _ => tab.overflows_horizontally(css("tr *"))) == []
 }
