@@ -8,11 +8,12 @@ import ./intervals { Stars }
 pub view LedgerDialog(on.close) {
   var wanted: DayNumber? = game.day.number
 
+  // Each width has room for the heading and its sorting arrow.
   live columns = [
-    data_table.column("day", "Day", width: 82),
-    data_table.column("suns", "Best", width: 60, numeric: true),
-    data_table.column("par", "Rival", width: 60, numeric: true),
-    data_table.column("stars", "Stars", width: 72),
+    data_table.column("day", "Day", width: 86),
+    data_table.column("suns", "Best", width: 70, numeric: true),
+    data_table.column("par", "Rival", width: 74, numeric: true),
+    data_table.column("stars", "Stars", width: 74),
   ]
   live table = data_table.table(
     game.ledger.value.entries,
@@ -27,7 +28,7 @@ pub view LedgerDialog(on.close) {
     on.close()
   }
 
-  <dialog.Dialog aria-label="Ledger" on.close={on.close()}>
+  <dialog.Dialog class="ledger" aria-label="Ledger" on.close={on.close()}>
     <h2>"Ledger"</h2>
     <data_table.Table
       table={@table}

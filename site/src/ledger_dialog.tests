@@ -76,5 +76,7 @@ test "in any window, no heading or figure in the ledger is cut short" {
   tab.store(:local, "ledger", json.encode(Ledger { entries: [widest] }))
   tab.click("Ledger")
   expect tab.texts(css("th")) == ["Day", "Best", "Rival", "Stars"]
-  expect windows_where(tab, _ => tab.overflows_horizontally(css("tr *"))) == []
+
+  // A heading's words are clipped by an element inside its cell.
+  expect windows_where(tab, _ => tab.overflows_horizontally(css("th *, td, td *"))) == []
 }
