@@ -1,6 +1,6 @@
 import test_tabs { css, open_tab }
 import ./chalk { stroke }
-import ./tabs { browse, text_of, walk_on }
+import ./tabs { browse, is_in_view, open_quietly, text_of, walk_on, windows_where }
 
 with test_tabs
 
@@ -41,6 +41,20 @@ test "sound that's turned off stays off after a reload" {
   tab.click("Turn sound off")
   tab.reload()
   expect tab.is_visible("Turn sound on")
+}
+
+test "in any window, a dialog opens at its heading" {
+  set_time_limit(120s)
+  opener = each("How to play", "Ledger")
+  tab = open_quietly()
+  scrolled = windows_where(tab, _ => {
+    tab.click(opener)
+    shows_heading = is_in_view(tab, "dialog h2", tab.bounding_box(css("dialog")))
+    tab.click("Close")
+    not shows_heading
+  })
+
+  expect scrolled == []
 }
 
 test "clicking about at random never breaks the page" {
