@@ -6,7 +6,8 @@ import ./keys
 pub view HelpDialog(on.close) {
   <dialog.Dialog aria-label="How to play" on.close={on.close()}>
     <div class="stack">
-      <h2>"How to play"</h2>
+      // Otherwise the focus would go to Close, and a small window would scroll past the rules.
+      <h2 tabindex="-1" autofocus>"How to play"</h2>
       <HowToPlay/>
       <p>
         "Each percentage compares a rate with the harbor's latest prices. Changers take a small cut, "

@@ -1,4 +1,4 @@
-import test_tabs { css, open_tab, wait }
+import test_tabs { css, open_tab, role, wait }
 import ./tabs { browse, open_quietly, text_of }
 
 with test_tabs
@@ -45,4 +45,11 @@ test "help pauses the walk" {
   expect tab.count(css("dialog")) == 1
   tab.click("Close")
   expect tab.is_visible("Resume")
+}
+
+test "the keyboard can find out what the book in the corner is for" {
+  tab = open_quietly()
+  tab.press_in("Turn sound on", "tab")
+  wait(1s)
+  expect tab.is_focused("Ledger") and tab.texts(role(:tooltip)) == ["Ledger"]
 }
