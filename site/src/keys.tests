@@ -47,9 +47,19 @@ test "help pauses the walk" {
   expect tab.is_visible("Resume")
 }
 
-test "the keyboard can find out what the book in the corner is for" {
-  tab = open_quietly()
-  tab.press_in("Turn sound on", "tab")
-  wait(1s)
-  expect tab.is_focused("Ledger") and tab.texts(role(:tooltip)) == ["Ledger"]
+test "every button without words shows its name to the keyboard, and nothing needs a mouse to read" {
+  tab = browse()
+  expect tab.count(css("body [title], svg title")) == 0
+  var names = Set<Text>()
+  for _ in 0..12 {
+    tab.press("tab")
+    wait(1s)
+    if tab.texts(css("button:focus")) != [""] { continue }
+    name = tab.name_of(css("button:focus"))
+    expect tab.texts(role(:tooltip)) == [name]
+    names.add(name)
+  }
+
+  expect names.size == tab.texts(css("button")).count(words => words.is_empty())
+  expect names.has("Ledger")
 }
