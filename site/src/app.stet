@@ -1,5 +1,6 @@
 import icons { Icon }
 import widgets/shortcuts
+import widgets/tooltips
 import ./ahead { Ahead }
 import ./game
 import ./help_dialog { HelpDialog }
@@ -73,6 +74,7 @@ view Page() {
     </div>
     if @sheet == :ledger { <LedgerDialog on.close={@sheet = none}/> }
     if @sheet == :help { <HelpDialog on.close={@sheet = none}/> }
+    <tooltips.Tooltips/>
   </main>
 }
 
@@ -93,7 +95,7 @@ view Header() {
 }
 
 view Tool(label: Str, icon: icons.Drawing, ...button) {
-  <button class="ghost icon" aria-label={label} title={label} ...><Icon name={icon}/></button>
+  <button class="ghost icon" aria-label={label} data-tip={label} ...><Icon name={icon}/></button>
 }
 
 fn receipt_title() -> Text {

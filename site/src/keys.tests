@@ -50,16 +50,19 @@ test "help pauses the walk" {
 test "every button without words shows its name to the keyboard, and nothing needs a mouse to read" {
   tab = browse()
   expect tab.count(css("body [title], svg title")) == 0
-  var names = Set<Text>()
-  for _ in 0..12 {
-    tab.press("tab")
+
+  // This goes back from the last control to the first. Leaving the page would pause the walk.
+  tab.focus("Brisk")
+  var names = List<Text>()
+  for _ in 1..tab.count(css("button:enabled")) {
+    tab.press("shift+tab")
     wait(1s)
     if tab.texts(css("button:focus")) != [""] { continue }
     name = tab.name_of(css("button:focus"))
     expect tab.texts(role(:tooltip)) == [name]
-    names.add(name)
+    names.push(name)
   }
 
+  expect names == ["How to play", "Ledger", "Turn sound on", "Pause"]
   expect names.size == tab.texts(css("button")).count(words => words.is_empty())
-  expect names.has("Ledger")
 }

@@ -56,7 +56,9 @@ pub fn windows_where(tab: BrowserTab, is_wrong: fn(BoundingBox) -> Bool) -> List
 // Whether all that matches the selector lies wholly within the frame.
 pub fn is_in_view(tab: BrowserTab, selector: Str, frame: BoundingBox) -> Bool {
   tab.bounding_boxes(css(selector)).all(box => {
-    frame.x <= box.x and box.x + box.width <= frame.x + frame.width
-      and frame.y <= box.y and box.y + box.height <= frame.y + frame.height
+    frame.x <= box.x
+      and box.x + box.width <= frame.x + frame.width
+      and frame.y <= box.y
+      and box.y + box.height <= frame.y + frame.height
   })
 }
