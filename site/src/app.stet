@@ -19,6 +19,9 @@ import ./stroll { Pace, Stroll, longest_frame }
 // No frame, however late it comes, is long enough to carry the walker past a stall.
 claim before Stroll.advance(_, seconds, _) { not (seconds > longest_frame) }
 
+// The walk advances in just one place, which waits for a frame each time.
+claim never uses Stroll.advance except [game.walk_to_the_bell]
+
 type Sheet = ledger | help
 
 var sheet: Sheet? = none

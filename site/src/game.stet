@@ -80,14 +80,22 @@ pub fn choose_pace(chosen: Pace) { @pace = chosen }
 task keep_walking {
   run while @phase == :walking
 
+  await walk_to_the_bell()
+  ring_bell()
+}
+
+fn walk_to_the_bell() {
+  // Lost time is never made up by advancing twice with no frame between, which could skip a stall.
+  claim before Stroll.advance(_, _, _) {
+    after Stroll.advance(_, _, _) returned _ { Window.next_frame returned _ }
+  }
+
   var last_frame = await Window.next_frame()
   while not @walk.market.is_closed() {
     now = await Window.next_frame()
     step(min((now - last_frame) / 1000.0, longest_frame))
     last_frame = now
   }
-
-  ring_bell()
 }
 
 fn ring_bell() {
