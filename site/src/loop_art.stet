@@ -15,8 +15,16 @@ pub fn corner(currency: Currency) -> Point {
   Point { x: radius * angle.sin(), y: -radius * angle.cos() }
 }
 
-// `number` is the trade's place in the day, counted from 1.
-data Arrow { key number: Int, from: Currency, to: Currency, start: Point, bend: Point, end: Point }
+// `number` is the trade's place in the day, counted from 1, and it's written at `label`.
+data Arrow {
+  key number: Int,
+  from: Currency,
+  to: Currency,
+  start: Point,
+  bend: Point,
+  end: Point,
+  label: Point,
+}
 
 // Arrows bow to their left, so a trade and its reverse don't overlap, and a repeat bows further.
 fn arrows(trades: [Trade], first: Int) -> List<Arrow> {
@@ -30,7 +38,8 @@ fn arrows(trades: [Trade], first: Int) -> List<Arrow> {
     bend = Point { x: middle.x + bow * (b.y - a.y), y: middle.y - bow * (b.x - a.x) }
     start = a.toward(bend, clearance / a.distance(bend))
     end = b.toward(bend, clearance / b.distance(bend))
-    drawn.push(Arrow { number: first + i + 1, from, to, start, bend, end })
+    label = start.toward(end, 0.5).toward(bend, 0.5)
+    drawn.push(Arrow { number: first + i + 1, from, to, start, bend, end, label })
   }
 
   drawn
@@ -51,8 +60,7 @@ pub view LoopArt(trades: List<Trade>, first: Int, is_numbered: Bool = false) {
   }
   if is_numbered {
     for arrow in drawn {
-      spot = arrow.start.toward(arrow.end, 0.5).toward(arrow.bend, 0.5)
-      <g class="step" transform="translate({spot.text()})">
+      <g class="step" transform="translate({arrow.label.text()})">
         <circle r="9"/>
         <text y="4">{arrow.number}</text>
       </g>
