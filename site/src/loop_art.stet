@@ -10,6 +10,9 @@ const radius = 76.0
 // An arrow stops this far from the middle of a coin.
 const clearance = 19.0
 
+// The numbers on two arrows are kept this far apart, where they can be.
+const label_room = 17.0
+
 pub fn corner(currency: Currency) -> Point {
   angle = F64(Int(currency)) / F64(Currency.all.size) * tau
   Point { x: radius * angle.sin(), y: -radius * angle.cos() }
@@ -38,11 +41,24 @@ fn arrows(trades: [Trade], first: Int) -> List<Arrow> {
     bend = Point { x: middle.x + bow * (b.y - a.y), y: middle.y - bow * (b.x - a.x) }
     start = a.toward(bend, clearance / a.distance(bend))
     end = b.toward(bend, clearance / b.distance(bend))
-    label = start.toward(end, 0.5).toward(bend, 0.5)
+    label = label_spot(start, bend, end, drawn)
     drawn.push(Arrow { number: first + i + 1, from, to, start, bend, end, label })
   }
 
   drawn
+}
+
+// A number goes halfway along its arrow, or slides along it to keep clear of those before it.
+fn label_spot(start: Point, bend: Point, end: Point, earlier: [Arrow]) -> Point {
+  var best = start, most_room = -1.0
+  for share in [0.5, 0.4, 0.6, 0.3, 0.7, 0.2, 0.8, 0.1] {
+    spot = start.toward(bend, share).toward(bend.toward(end, share), share)
+    room = earlier.map(arrow => arrow.label.distance(spot)).min() else label_room
+    if room >= label_room { return spot }
+    if room > most_room { (best, most_room) = (spot, room) }
+  }
+
+  best
 }
 
 // `first` is the position of the first of these trades among the day's.

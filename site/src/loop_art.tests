@@ -36,6 +36,5 @@ fn check_every_drawing(take market: Market) -> Int {
 }
 
 test "every number can be read, in every loop that the stalls allow" {
-  set_time_limit(120s)
   expect check_every_drawing(Market([])) == 44_315
 }
