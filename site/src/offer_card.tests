@@ -76,6 +76,18 @@ test "the card warns before a trade, or a pass, that would strand the purse" {
   expect text_of(tab, ".caution") == "There's no way back to Suns before the bell."
 }
 
+test "a purse that's down to its last coin is spoken of in the singular" {
+  // On this day, trading at every stall loses nearly everything.
+  tab = browse(address: "/?day=3963")
+  for _ in 0..39 {
+    tab.click("Trade")
+    walk_on(tab, 1)
+  }
+
+  expect text_of(tab, ".purse") == "1 Fern"
+  expect text_of(tab, ".worth") == "About 1 Sun at the harbor price"
+}
+
 test "news that's due at the next stall is on its board before the offer can be taken" {
   // Kofi hears of Embers at stop 7, just as the walker comes by with some.
   tab = browse()
