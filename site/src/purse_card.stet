@@ -14,7 +14,8 @@ pub view PurseCard(market: Market, day_number: Int) {
       if purse.is_home() {
         "Home in Suns"
       } else {
-        "About {(purse.coins * market.worth(purse.currency) / 100).with_commas()} Suns at the harbor price"
+        suns = purse.coins * market.worth(purse.currency) / 100
+        "About {suns.with_noun("Sun", "Suns")} at the harbor price"
       }
     </p>
     <div class="stops" aria-hidden="true">
