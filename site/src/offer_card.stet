@@ -79,7 +79,8 @@ view Amount(purse: Purse) {
 }
 
 view Edge(market: Market) {
-  quote = market.board_at(market.stop).quote(market.purse.currency) else return
+  quote = market.board_at(market.stop).quote(market.purse.currency)
+    else panic("an offer comes from the board")
   edge = market.edge(quote)
 
   <p class="verdict" class.good={edge > 0} class.bad={edge < -7}>
@@ -89,7 +90,8 @@ view Edge(market: Market) {
 }
 
 view Revision(market: Market, exchange: Exchange) {
-  quote = market.board_at(market.stop).quote(exchange.paid.currency) else return
+  quote = market.board_at(market.stop).quote(exchange.paid.currency)
+    else panic("the trade was made at this board")
 
   <p class="verdict">"That rate is now down to {decimal(quote.rate)}."</p>
 }

@@ -79,7 +79,6 @@ view Drawing(trades: List<Trade>, first: Int, is_numbered: Bool = true) {
 }
 
 fn route_words(trades: [Trade]) -> Text {
-  start = trades.first() else return ""
   rest = trades.map(trade => trade.exchange.received.currency.plural)
-  "{start.exchange.paid.currency.plural} to {rest.join(" to ")}"
+  "{trades[0].exchange.paid.currency.plural} to {rest.join(" to ")}"
 }
