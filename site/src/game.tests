@@ -71,6 +71,16 @@ test "a change of pace doesn't end a pause" {
   expect text_of(tab, ".terms h2") == "Passing Bram"
 }
 
+test "leaving the page pauses the walk at any pace" {
+  tab = open_quietly()
+  tab.click(each("Browse", "Stroll", "Brisk"))
+  tab.click("Start")
+  tab.hide()
+  tab.show()
+  wait(1m)
+  expect stalls_left(tab) == "40 stalls to the bell" and tab.is_visible("Resume")
+}
+
 test "nothing on the page moves on while a dialog is open" {
   tab = open_quietly()
   tab.click("Start")
