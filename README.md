@@ -18,6 +18,19 @@ It's written in Stet, whose pages are experimental, and has been tried only in C
     stet test           # with --scripts, it also draws all 9,999 days
     stet prove
 
+## Questions for the owner
+
+1. Should the receipt draw loops that overlap? The brief says "every loop that gained or lost". In
+   Suns, Moons, Gulls, Moons, Gulls, Suns it draws the whole trip and Moons to Moons, but not Gulls
+   to Gulls. Nor does it draw a return to another currency by way of Suns. Drawing them all would
+   take about 35 drawings for a day of 40 trades, and would count most trades several times.
+2. Should a walk that's under way, or its receipt, be kept? A reload drops either, and so do Start
+   over and opening a day from the ledger, without asking. That costs two minutes at a stroll, but a
+   puzzle at the Browse pace can take much longer. The page could ask first, or save the presses.
+3. Should Space press a button that was reached by Tab? During a walk it always trades, even with
+   the focus on Pause, and Enter presses the button. Otherwise Space would stop trading for as long
+   as the focus stayed there.
+
 ## The rules
 
 1. Trades use whole coins and the rate displayed at the press, with rounding shown in advance.
@@ -33,6 +46,8 @@ The brief left these open:
 - News arrives only while you're on the open ground between stalls, where a press does nothing. So
   an offer never changes while it can be taken.
 - Nothing is converted at the closing bell. A purse that isn't in Suns earns no stars.
+- The choices at the bell do nothing for a second, so that a click that was meant for the last stall
+  can't throw the receipt away.
 - A loop runs from Suns back to Suns. A return to another currency on the way is drawn as a side
   loop. Loops may nest, but a stretch that begins inside a finished loop and ends outside it isn't
   counted as another.
@@ -52,11 +67,12 @@ For any news and any presses:
 - News reaches a stall 2 to 10 stops after it lands, by the stall's distance from the harbor. At
   that stop, if the stall deals in that currency, the changer takes the new price and chalks both
   lines at the fair rate less the cut. Walking changes no other board, and never the purse.
-- Those are the only ways in which a walk changes its market. That's claimed of every method of
-  `Market`, and of `Stroll`, which the page calls, including methods that are added later.
+- Those are the only ways in which a method of `Market`, or of `Stroll`, which the page calls,
+  changes a market, even a method that's added later. A plain function in those two files could go
+  around that, and the page replaces the whole walk to start afresh.
 - Every stop begins on open ground, and an offer never changes while it can be taken.
 - However late a frame comes, the page never carries the walker past a stall without a frame
-  alongside it.
+  alongside it. It advances once a frame at most, and by a tenth of a second at most.
 - Swapping there and back at one board's rates always loses.
 - The receipt's loops and its open stretch list every trade once, in order, and each trade pays what
   the one before it left. Its total, which is worked out again from the opening purse and the rates,
@@ -73,7 +89,7 @@ For any news and any presses:
 - On a numbered day, any profit in Suns earns a star, nothing less does, and matching the old hand
   earns all three.
 
-The proofs stop at the rules' files, apart from the one about late frames, which relies on Stet's
+The proofs stop at the rules' files, apart from those about late frames, which rely on Stet's
 experimental model of a page. They're about calls that return, and none says that a call can't
 panic.
 
@@ -90,11 +106,16 @@ rules, at least doubles the purse, and that result is proved to be the day's par
   the old hand's.
 - How long each pace takes, changing pace, pausing, and watching or leaving the old hand.
 - That the warnings and the solid bargain marks are right, and that the old hand uses no news that
-  hasn't landed, on a sample of days. The warnings suppose that the purse is large enough to trade.
+  hasn't landed, on a sample of days. The warnings suppose that the purse is large enough to trade,
+  and test/every_day.stet checks that it always is, on every day and however badly it's played.
 - The opening prices, the changers' cuts, and the goals for two and three stars.
 - That drawing a day comes to an end, and that its news and par haven't changed. test/every_day.stet
   checks all 9,999 days in native code, and page tests check six pars in the browser's.
-- Saving the ledger, the keys, and the layout on a phone. No test listens to the sound.
+- That no number in a loop's drawing hides another, for every loop that the stalls allow.
+- That the offer, its buttons and a warning show without scrolling, and that the receipt and the
+  dialogs can be read, in 17 sizes of window from 320 by 568 and 640 by 360 up. In a smaller one,
+  Trade may have to be scrolled to.
+- Saving the ledger, the keys, and the wait after the bell. No test listens to the sound.
 
 ## The code
 
@@ -102,6 +123,6 @@ It's all in site/src. The rules have no vars or views: coins, stalls, news, mark
 outlook, old_hand, days and ledger, which are best read in that order. game.stet has the game's
 state, app.stet lays out the page, and square.stet puts the picture together.
 
-The page uses Stet's look, icons, dialog and shortcuts, and extra/data_table for the ledger. The
-receipt is numbered lists and not a data table, because its lines sit inside their loops and only
-make sense in order.
+The page uses Stet's look, icons, dialog, shortcuts and tooltips, and extra/data_table for the
+ledger. The receipt is numbered lists and not a data table, because its lines sit inside their loops
+and only make sense in order.
