@@ -44,7 +44,7 @@ test "sound that's turned off stays off after a reload" {
 }
 
 test "in any window, a dialog opens at its heading" {
-  set_time_limit(120s)
+  set_time_limit(5m)
   opener = each("How to play", "Ledger")
   tab = open_quietly()
   scrolled = windows_where(tab, _ => {

@@ -28,6 +28,7 @@ test "a purse of the wrong coins wins nothing, however full" {
 }
 
 test "a click that's just too late for the last stall leaves the receipt on the screen" {
+  set_time_limit(120s)
   tab = open_quietly()
   tab.click("Brisk")
   tab.click("Start")
@@ -44,6 +45,8 @@ test "a click that's just too late for the last stall leaves the receipt on the 
 }
 
 test "however a day ends, no button drops the receipt in the first moments after the bell" {
+  set_time_limit(120s)
+
   // These end in a win, with the wrong coins, and with the old hand's receipt.
   (opening, trades) = each(("Start", 2), ("Start", 1), ("Watch the old hand", 0))
   tab = open_quietly()

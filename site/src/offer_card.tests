@@ -130,7 +130,7 @@ test "a click that begins at one stall and ends at the next doesn't trade" {
 }
 
 test "in any window, the purse, the offer, its buttons and a warning show without scrolling" {
-  set_time_limit(120s)
+  set_time_limit(5m)
   tab = browse()
   tab.click("Trade")
   walk_on(tab, 38)

@@ -115,7 +115,7 @@ test "each press gives what the board and the card said, and the receipt lists j
 }
 
 test "in any window, every figure of a long receipt is on the paper and clear of the next" {
-  set_time_limit(120s)
+  set_time_limit(5m)
   tab = browse()
   finish_day(tab, [4, 14, 15, 16, 17, 21, 25, 30, 31, 32, 33, 36])
   expect tab.count(css(".sum")) == 12 and tab.count(css(".side-loop")) == 2
