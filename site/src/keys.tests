@@ -1,5 +1,5 @@
 import test_tabs { css, open_tab, role, wait }
-import ./tabs { browse, open_quietly, text_of }
+import ./tabs { browse, open_quietly, tab_to, text_of }
 
 with test_tabs
 
@@ -65,4 +65,17 @@ test "every button without words shows its name to the keyboard, and nothing nee
 
   expect names == ["How to play", "Ledger", "Turn sound on", "Pause"]
   expect names.size == tab.texts(css("button")).count(words => words.is_empty())
+}
+
+test "Space on Pause pauses, and Space on Walk on walks on, with the purse as it was" {
+  tab = browse()
+  tab_to(tab, "Pause", key: "shift+tab")
+  tab.press("space")
+  expect text_of(tab, ".purse") == "100 Suns" and tab.is_visible("Resume")
+
+  tab.click("Resume")
+  tab_to(tab, "Walk on")
+  tab.press("space")
+  wait(2s)
+  expect text_of(tab, ".terms h2") == "Passing Bram" and text_of(tab, ".purse") == "100 Suns"
 }

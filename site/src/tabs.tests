@@ -1,5 +1,5 @@
 // Steps that the page tests share.
-import test_tabs { BoundingBox, BrowserTab, css, open_tab, wait }
+import test_tabs { BoundingBox, BrowserTab, css, open_tab, role, wait }
 
 // Sound would move a test to Chromium, where a whole day takes half a minute.
 pub fn open_quietly(address: Str = "/") -> BrowserTab {
@@ -23,6 +23,16 @@ pub fn walk_on(tab: BrowserTab, stalls: Int) {
     tab.click("Walk on")
     wait(1.5s)
   }
+}
+
+// Presses `key`, which is Tab or Shift+Tab, until this button has the focus.
+pub fn tab_to(tab: BrowserTab, label: Str, key: Str = "tab") {
+  for _ in 0..tab.count(css("button")) {
+    tab.press(key)
+    if tab.is_focused(role(:button, label)) { return }
+  }
+
+  panic("{key} never came to {label}")
 }
 
 pub fn text_of(tab: BrowserTab, selector: Str) -> Text { tab.texts(css(selector)).join(" | ") }
