@@ -1,5 +1,5 @@
-import test_tabs { css, open_tab, role, wait }
-import ./tabs { browse, open_quietly, tab_to, text_of }
+import test_tabs { BrowserTab, css, open_tab, role, wait }
+import ./tabs { browse, open_quietly, tab_to, text_of, walk_on }
 
 with test_tabs
 
@@ -78,4 +78,97 @@ test "Space on Pause pauses, and Space on Walk on walks on, with the purse as it
   tab.press("space")
   wait(2s)
   expect text_of(tab, ".terms h2") == "Passing Bram" and text_of(tab, ".purse") == "100 Suns"
+}
+
+// From where Start was, these presses reach each of a walk's buttons.
+const routes: List<(Text, Int)> = [
+  ("tab", 1), ("tab", 2), ("tab", 3), ("tab", 4), ("tab", 5),
+  ("shift+tab", 1), ("shift+tab", 2), ("shift+tab", 3), ("shift+tab", 4),
+]
+
+// All that pressing a button can change.
+fn state_of(tab: BrowserTab) -> (Text, Bool) {
+  shown = text_of(tab, ".purse, .terms h2, .paused, dialog h2, [aria-pressed=true]")
+  (shown, tab.is_visible("Turn sound on"))
+}
+
+test "on every button that Tab or Shift+Tab can reach, Space does just what Enter does" {
+  set_time_limit(120s)
+  (key, presses) = routes[each(0..routes.size)]
+  (by_space, by_enter) = (browse(browser: "one"), browse(browser: "another"))
+  expect by_space.count(css("button")) == routes.size
+  for (tab, last_key) in [(by_space, "space"), (by_enter, "enter")] {
+    for _ in 0..presses { tab.press(key) }
+    expect tab.count(css("button:focus")) == 1
+    tab.press(last_key)
+  }
+
+  wait(1s)
+  expect state_of(by_space) == state_of(by_enter)
+}
+
+table Button | label: Str {
+  walk_on    | "Walk on"
+  browse     | "Browse"
+}
+
+type Move = tab_to(Button) | click(Button) | right | pause_and_resume | space
+
+test "after any moves of the focus, Space trades unless it was Tab that put it on a button" (
+  moves: [Move; 6],
+) {
+  set_time_limit(5m)
+  tab = browse()
+  var tabbed_to: Button? = none
+  for move in moves[..] + [Move.space] {
+    (purse, offer, clock) = (
+      text_of(tab, ".purse"),
+      if tab.is_enabled("Trade") { tab.texts(css(".amount")).last() } else { none },
+      text_of(tab, ".clock"),
+    )
+    match move {
+      :tab_to(button) => {
+        tab.focus("Brisk")
+        tab_to(tab, button.label, key: "shift+tab")
+      }
+      :click(button) => tab.click(button.label)
+      :right => tab.press("right")
+      :pause_and_resume => for _ in 0..2 { tab.press("p") }
+      :space => tab.press("space")
+    }
+
+    wait(1.5s)
+    if move is :space {
+      expect text_of(tab, ".purse") == if tabbed_to is none { offer else purse } else { purse }
+      expect (text_of(tab, ".clock") != clock) == (tabbed_to == :walk_on)
+    } else {
+      tabbed_to = if move is :tab_to(button) { button } else { none }
+    }
+  }
+}
+
+test "Space trades after clicks on Walk on, and after → has left a button that was tabbed to" {
+  tab = browse()
+  if each(false, true) {
+    walk_on(tab, 4)
+  } else {
+    tab_to(tab, "Pause", key: "shift+tab")
+    for _ in 0..4 {
+      tab.press("right")
+      wait(1.5s)
+    }
+
+    expect tab.count(css("button:focus")) == 0
+  }
+
+  tab.press("space")
+  expect text_of(tab, ".purse") == "86 Embers"
+}
+
+test "a tap on a button that was tabbed to gives Space back to trading" {
+  tab = browse()
+  tab_to(tab, "Browse")
+  tab.tap("Browse")
+  tab.press("space")
+  expect text_of(tab, ".purse") == "78 Moons"
 }

@@ -2,16 +2,16 @@
 import test_tabs { BoundingBox, BrowserTab, css, open_tab, role, wait }
 
 // Sound would move a test to Chromium, where a whole day takes half a minute.
-pub fn open_quietly(address: Str = "/") -> BrowserTab {
-  tab = open_tab(address)
+pub fn open_quietly(address: Str = "/", browser: Str = "tab") -> BrowserTab {
+  tab = open_tab(address, browser: browser)
   if tab.is_visible("Turn sound off") { tab.click("Turn sound off") }
   tab.set_frame_rate(10)
   tab
 }
 
 // Opens a day at a browsing pace, and waits at the first stall.
-pub fn browse(address: Str = "/") -> BrowserTab {
-  tab = open_quietly(address: address)
+pub fn browse(address: Str = "/", browser: Str = "tab") -> BrowserTab {
+  tab = open_quietly(address: address, browser: browser)
   tab.click("Browse")
   tab.click("Start")
   wait(2s)
