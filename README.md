@@ -27,9 +27,6 @@ It's written in Stet, whose pages are experimental, and has been tried only in C
 2. Should a walk that's under way, or its receipt, be kept? A reload drops either, and so do Start
    over and opening a day from the ledger, without asking. That costs two minutes at a stroll, but a
    puzzle at the Browse pace can take much longer. The page could ask first, or save the presses.
-3. Should Space press a button that was reached by Tab? During a walk it always trades, even with
-   the focus on Pause, and Enter presses the button. Otherwise Space would stop trading for as long
-   as the focus stayed there.
 
 ## The rules
 
@@ -54,6 +51,14 @@ The brief left these open:
 - The ledger keeps each day's most Suns and most stars. Only a finish in Suns is written down, and
   never the old hand's.
 - A numbered day's news and par never change, since links and saved results rely on them.
+
+### Space and the focus
+
+- When Tab or Shift+Tab has put the focus on a button, Space presses that button and does nothing
+  else. So it never trades while you have tabbed to a button other than Trade.
+- Focus that was left by a click, a tap or the page itself doesn't count, and Space then trades. A
+  button that you tabbed to still counts when a dialog or another window gives the focus back to it.
+- The → key takes the focus off a button that was tabbed to, even in a pause.
 
 ## What's proved
 
@@ -115,7 +120,9 @@ rules, at least doubles the purse, and that result is proved to be the day's par
 - That the offer, its buttons and a warning show without scrolling, and that the receipt and the
   dialogs can be read, in 17 sizes of window from 320 by 568 and 640 by 360 up. In a smaller one,
   Trade may have to be scrolled to.
-- Saving the ledger, the keys, and the wait after the bell. No test listens to the sound.
+- That Space does just what Enter does on each button that Tab reaches, and otherwise trades, after
+  random clicks, Tabs and keys.
+- Saving the ledger, the other keys, and the wait after the bell. No test listens to the sound.
 
 ## The code
 

@@ -2,6 +2,7 @@ import icons { Icon }
 import widgets/shortcuts
 import widgets/tooltips
 import ./ahead { Ahead }
+import ./focus
 import ./game
 import ./help_dialog { HelpDialog }
 import ./intervals { Outcome, Welcome }
@@ -33,6 +34,9 @@ fn show(wanted: Sheet) {
 }
 
 fn hear_key(event: KeyEvent) {
+  // Space is left to the browser, which presses the button.
+  if event.key == " " and focus.is_on_tabbed_button() { return }
+  if event.key == "ArrowRight" { focus.leave_tabbed_button() }
   wanted = @listener.press(event, keys.available) else return
 
   // One press is one trade, however long the key is held.

@@ -80,12 +80,6 @@ test "Space on Pause pauses, and Space on Walk on walks on, with the purse as it
   expect text_of(tab, ".terms h2") == "Passing Bram" and text_of(tab, ".purse") == "100 Suns"
 }
 
-// From where Start was, these presses reach each of a walk's buttons.
-const routes: List<(Text, Int)> = [
-  ("tab", 1), ("tab", 2), ("tab", 3), ("tab", 4), ("tab", 5),
-  ("shift+tab", 1), ("shift+tab", 2), ("shift+tab", 3), ("shift+tab", 4),
-]
-
 // All that pressing a button can change.
 fn state_of(tab: BrowserTab) -> (Text, Bool) {
   shown = text_of(tab, ".purse, .terms h2, .paused, dialog h2, [aria-pressed=true]")
@@ -94,10 +88,12 @@ fn state_of(tab: BrowserTab) -> (Text, Bool) {
 
 test "on every button that Tab or Shift+Tab can reach, Space does just what Enter does" {
   set_time_limit(120s)
-  (key, presses) = routes[each(0..routes.size)]
+  (from, key) = each(("Pause", "tab"), ("Brisk", "shift+tab"))
+  presses = each(1..9)
   (by_space, by_enter) = (browse(browser: "one"), browse(browser: "another"))
-  expect by_space.count(css("button")) == routes.size
+  expect by_space.count(css("button")) == 9
   for (tab, last_key) in [(by_space, "space"), (by_enter, "enter")] {
+    tab.focus(from)
     for _ in 0..presses { tab.press(key) }
     expect tab.count(css("button:focus")) == 1
     tab.press(last_key)
@@ -171,4 +167,36 @@ test "a tap on a button that was tabbed to gives Space back to trading" {
   tab.tap("Browse")
   tab.press("space")
   expect text_of(tab, ".purse") == "78 Moons"
+}
+
+test "a button that was tabbed to in a pause still has Space afterward, unless → has left it" {
+  tab = browse()
+  tab.press("p")
+  tab_to(tab, "Stroll")
+  tab.hide()
+  tab.show()
+  has_left = each(false, true)
+  if has_left { tab.press("right") }
+  tab.press("p")
+  tab.press("space")
+  expect text_of(tab, ".purse, [aria-pressed=true]")
+    == if has_left { "78 Moons | Browse" } else { "100 Suns | Stroll" }
+}
+
+test "Space goes to the button even if Tab hasn't been let go yet" {
+  tab = browse()
+  tab.focus("Browse")
+  tab.key_down("tab")
+  tab.press("space")
+  expect text_of(tab, ".purse, [aria-pressed=true]") == "100 Suns | Stroll"
+}
+
+test "after a trade by Space on Trade, the keys still work at the next stall" {
+  tab = browse()
+  tab_to(tab, "Trade")
+  tab.press("space")
+  tab.press("right")
+  wait(1.5s)
+  tab.press("space")
+  expect text_of(tab, ".purse") == "120 Gulls"
 }
