@@ -10,23 +10,13 @@ purse at its rate. Finish in Suns with more than you brought, and the receipt dr
 - At the **Browse** pace you wait at every stall, and the game becomes a puzzle with no clock.
 - Each numbered day has the same news for everyone, so you can send a link such as `?day=12`. Stars
   measure you against the old hand, a rival whom you can watch. The browser keeps your best results,
-  but not a walk that's under way.
+  and your latest walk of each day.
 
 It's written in Stet, whose pages are experimental, and has been tried only in Chromium.
 
     stet run --watch    # serves the page
     stet test           # with --scripts, it also draws all 9,999 days
     stet prove
-
-## Questions for the owner
-
-1. Should the receipt draw loops that overlap? The brief says "every loop that gained or lost". In
-   Suns, Moons, Gulls, Moons, Gulls, Suns it draws the whole trip and Moons to Moons, but not Gulls
-   to Gulls. Nor does it draw a return to another currency by way of Suns. Drawing them all would
-   take about 35 drawings for a day of 40 trades, and would count most trades several times.
-2. Should a walk that's under way, or its receipt, be kept? A reload drops either, and so do Start
-   over and opening a day from the ledger, without asking. That costs two minutes at a stroll, but a
-   puzzle at the Browse pace can take much longer. The page could ask first, or save the presses.
 
 ## The rules
 
@@ -47,10 +37,35 @@ The brief left these open:
   can't throw the receipt away.
 - A loop runs from Suns back to Suns. A return to another currency on the way is drawn as a side
   loop. Loops may nest, but a stretch that begins inside a finished loop and ends outside it isn't
-  counted as another.
+  counted as another. Overlapping loops would count most trades several times.
 - The ledger keeps each day's most Suns and most stars. Only a finish in Suns is written down, and
   never the old hand's.
 - A numbered day's news and par never change, since links and saved results rely on them.
+
+### Keeping a walk
+
+- The browser keeps your latest walk of each day, up to the last trade made and the last stall
+  reached. A walk that's brought back is the walk that you left: the same presses from there on give
+  the same purse and the same receipt.
+- Opening a day in any way brings its walk back: paused if it's unfinished, and otherwise as its
+  receipt. A day with no walk opens at its welcome.
+- If you left alongside a stall, you come back with all of that stall's time. If you left on the open
+  ground before it, you come back at the start of that.
+- A reload stays on the day that was showing. An address with no day opens the day that you last
+  walked, if that walk is unfinished, and otherwise the first day without a star.
+- A walk comes back at its own pace, whatever you've chosen on other days since. A day with no walk
+  has the pace that was last in use.
+- Start over forgets that day's walk. It asks first if the walk has a trade in it, with the focus on
+  declining. Try this day again and Play this day replace a finished walk without asking. None of
+  these touches the ledger.
+- Nothing that you do on another day, and no watching, changes or drops a kept walk. The old hand's
+  walk is never kept, and Start over while you watch is the same as Stop watching.
+- Two tabs on the same day each go on with their own walk, and the one that moved last is kept,
+  whole. A move is setting out, a trade or a step to the next stall or open ground.
+- If a kept walk can't be read, or couldn't have been played by the rules, that day opens at its
+  welcome, and nothing else is harmed.
+- If the browser can't save, the game says so and plays on. Your walks then last until a reload,
+  which brings back what was last saved.
 
 ### Space and the focus
 
