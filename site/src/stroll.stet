@@ -1,7 +1,9 @@
 // The walk in real time. The market moves a whole stop at a time, and this fills in between.
+import json { Json }
 import ./coins { Exchange }
-import ./market { Market }
+import ./market { Market, Stop }
 import ./news { News }
+import ./replay { is_reachable, replay, trade_stops }
 
 pub table Pace | label: Str | seconds_per_stop: F64 | hint: Str {
   browse       | "Browse"   | 1.6                   | "You wait at each stall, for as long as you like."
@@ -28,6 +30,8 @@ pub type Stroll {
   // The walker hurries until alongside this stop.
   hurry_to: Int = -1,
 }
+  // Even a walk that was brought back is one that the rules allow.
+  claim is_reachable(@market)
   // The page can change its market only by a method of Stroll. Any of them, even one that's added
   // later, trades alongside a stall, moves on to the next stop's open ground, or leaves it alone.
   claim every method {
@@ -108,4 +112,33 @@ pub fn Stroll.press(edit self, shown: Exchange) -> Bool {
   }
 
   @is_alongside() and @market.accept(shown)
+}
+
+// How far a walk has got. With the day's news, this is all that it takes to bring it back.
+pub data Progress { traded_at: List<Stop>, stop: Stop, is_alongside: Bool }
+pub Progress is Json
+
+pub fn Stroll.progress(self) -> Progress {
+  Progress { traded_at: trade_stops(@market), stop: @market.stop, is_alongside: @is_alongside() }
+}
+
+// This is none if no walk could have got there by the rules. The walker is put at the start of the
+// stall or the open ground, so that no time is lost.
+pub fn bring_back(news: [News], progress: Progress) -> Stroll? {
+  claim if result is some(back) { back.market.news == news and back.progress() == progress }
+
+  // A walk comes back with the same purse, boards, news and trades. It's refused only if it has a
+  // trade at a stall that the walker hasn't got to.
+  claim every left: Stroll {
+    if left.market.news == news and left.progress() == progress {
+      result?.market == left.market
+        or (result is none and left.market.has_traded_here() and not left.is_alongside())
+    }
+  }
+
+  market = try replay(news, progress.traded_at, progress.stop)
+  back = Stroll { market, stride: if progress.is_alongside { open_ground } else { 0.0 } }
+  if back.is_alongside() != progress.is_alongside { return none }
+  if back.market.has_traded_here() and not back.is_alongside() { return none }
+  back
 }

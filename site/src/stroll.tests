@@ -1,3 +1,5 @@
+import ./helpers { Ship, news_of }
+
 fn Stroll.run(edit self, seconds: F64, pace: Pace) {
   for _ in 0..(seconds * 100.0).to_int_clamped(0, 100_000) { @advance(0.01, pace) }
 }
@@ -56,4 +58,60 @@ test "each pace takes its own time over a stop, and hurrying ends at the next st
   walk.hurry()
   expect walk.time_to(3, :brisk) == 25
   expect walk.time_to(4, :brisk) == 15 + 126
+}
+
+type Press = trade | walk_on | wait_a_little | wait_long
+
+fn Stroll.obey(edit self, press: Press) {
+  match press {
+    :trade => if @market.offer() is some(offer) { _ = @press(offer) }
+    :walk_on => @hurry()
+    :wait_a_little => @advance(0.1, :browse)
+    :wait_long => @run(2.0, :browse)
+  }
+}
+
+test "a walk comes back as it was left, at any moment of any day" (
+  ships: List<Ship>,
+  presses: [Press; 300],
+) {
+  news = news_of(ships)
+  var walk = Stroll(news)
+  for press in presses {
+    walk.obey(press)
+    back = bring_back(news, walk.progress()) else panic("a real walk was refused")
+    expect back.market == walk.market and back.is_alongside() == walk.is_alongside()
+    expect back.stride <= walk.stride
+  }
+}
+
+test "→ leads to the same stall after coming back, from open ground or from alongside" {
+  (seconds, reached) = each((0.2, 0), (2.0, 1))
+  var walk = Stroll([])
+  walk.run(seconds, :browse)
+  var back = bring_back([], walk.progress()) else panic("a real walk was refused")
+  back.hurry()
+  back.run(5.0, :browse)
+  expect back.market.stop == reached
+}
+
+fn can_come_back(traded_at: List<Stop>, stop: Stop, is_alongside: Bool = true) -> Bool {
+  bring_back([], Progress { traded_at, stop, is_alongside }) is not none
+}
+
+test "a walk that the rules don't allow doesn't come back" {
+  expect can_come_back([0, 1], 1) and can_come_back([0, 1], 40, is_alongside: false)
+
+  // Bram takes no Suns.
+  expect not can_come_back([1], 7)
+
+  // These trade twice in one visit, out of order, at a stall that's ahead, and after the bell.
+  expect not can_come_back([0, 0], 7)
+  expect not can_come_back([14, 4], 20)
+  expect not can_come_back([4], 3)
+  expect not can_come_back([40], 40, is_alongside: false)
+
+  // These trade from open ground, and stand by a stall after the bell.
+  expect not can_come_back([4], 4, is_alongside: false)
+  expect not can_come_back([], 40)
 }
