@@ -62,14 +62,15 @@ view Page() {
       if game.phase == :paused {
         <div class="paused">
           <button class="primary" autofocus on.click={game.resume()}>"Resume"</button>
-          <button on.click={game.open_day(game.day.number)}>"Start over"</button>
+          <button on.click={game.start_over()}>"Start over"</button>
         </div>
       }
     </div>
     <div class="panel">
       match game.phase {
         :welcome => <Welcome/>
-        :closed => <Outcome/>
+        // One receipt can lead straight to another, whose choices have to wait afresh.
+        :closed => <Outcome key={receipt_title()}/>
         :walking | :paused => {
           <PurseCard market={game.market} day_number={game.day.number}/>
           <Ahead market={game.market}/>

@@ -3,6 +3,7 @@ import router
 import storage
 import ./coins { Exchange }
 import ./days { Day, DayNumber }
+import ./kept
 import ./ledger { Ledger }
 import ./old_hand
 import ./receipt { Receipt }
@@ -35,13 +36,36 @@ pub live can_trade =
 
 fn day_in_address() -> DayNumber? { DayNumber.of(try router.query("day")?.to_int()) }
 
+task show_first_day { show_day() }
+
 pub fn open_day(number: DayNumber) {
   @day = Day(number)
-  set_out(:welcome)
-  router.replace("?day={number}")
+  show_day()
 }
 
-pub fn start() { set_out(:walking) }
+// Shows the day as the player left it. The address names it, so that a reload stays there.
+fn show_day() {
+  set_out(:welcome)
+  if day_in_address() != @day.number { router.replace("?day={@day.number}") }
+  @walk = kept.find(@day) else return
+  @phase = if @walk.market.is_closed() { :closed } else { :paused }
+}
+
+pub fn start() {
+  set_out(:walking)
+  keep_walk()
+}
+
+// Starting over from the old hand's walk only stops the watching.
+pub fn start_over() {
+  if not @is_watching { kept.forget(@day.number) }
+  show_day()
+}
+
+// Only a move calls this, so a tab that's left open never overwrites one that's being played.
+fn keep_walk() {
+  if not @is_watching { kept.keep(@day.number, @walk) }
+}
 
 pub fn watch() { set_out(:walking, is_watching: true) }
 
@@ -57,6 +81,7 @@ pub fn trade(shown: Exchange) {
 
 fn press(shown: Exchange) {
   if not @walk.press(shown) { return }
+  keep_walk()
   sound.coins()
   if shown.received.is_home() and Receipt(@walk.market).loops.last() is some(closed) {
     sound.loop_closed(closed.gain() > 0)
@@ -110,9 +135,10 @@ fn step(seconds: F64) {
     press(offer)
   }
 
-  stop = @walk.market.stop
+  before = @walk.progress()
   @walk.advance(seconds, if @is_watching { :brisk } else { @pace })
-  if @day.news.any(item => stop < item.lands <= @walk.market.stop) { sound.ships_bell() }
+  if @walk.progress() != before { keep_walk() }
+  if @day.news.any(item => before.stop < item.lands <= @walk.market.stop) { sound.ships_bell() }
 }
 
 task pause_when_away {

@@ -14,6 +14,7 @@ test "a win is in the ledger after a reload, and the next visit opens the next d
   tab = browse()
   finish_day(tab, [4, 14])
   tab.reload()
+  tab.visit("/")
   expect text_of(tab, ".goals p").ends_with("on day 2.")
   expect saved(tab) == [Entry { day: 1, suns: 111, par: 207, stars: 1 }]
 }

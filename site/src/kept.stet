@@ -1,0 +1,22 @@
+// The player's latest walk of each day, which the browser keeps. Each day has a key of its own, so
+// neither damage to one walk nor a save in another tab can harm the rest.
+import json { Json }
+import ./days { Day, DayNumber }
+import ./stroll { Progress, Stroll, bring_back }
+
+data Saved { progress: Progress }
+Saved is Json { is_saved = true }
+
+fn key_of(day: DayNumber) -> Text { "walk/{day}" }
+
+// A walk that can't be read, or couldn't have been played, is the same as none.
+pub fn find(day: Day) -> Stroll? {
+  saved = try json.try_decode<Saved>(try Storage.get(:local, key_of(day.number)))
+  bring_back(day.news, saved.progress)
+}
+
+pub fn keep(day: DayNumber, walk: Stroll) {
+  _ = Storage.set(:local, key_of(day), json.encode(Saved { progress: walk.progress() }))
+}
+
+pub fn forget(day: DayNumber) { _ = Storage.set(:local, key_of(day), none) }

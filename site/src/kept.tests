@@ -1,0 +1,189 @@
+import test_tabs { BrowserTab, css, wait }
+import ./tabs { browse, finish_day, open_quietly, text_of, walk_on }
+
+with test_tabs
+
+// Trades at Nell on day 1, and walks on to Kofi with 86 Embers.
+fn at_kofi() -> BrowserTab {
+  tab = browse()
+  walk_on(tab, 4)
+  tab.click("Trade")
+  walk_on(tab, 3)
+  tab
+}
+
+const paused_at_kofi = "Resume | Start over | 86 Embers | Day 1, lap 1 of 4 | 33 stalls to the bell"
+
+fn standing(tab: BrowserTab) -> Text { text_of(tab, ".paused button, .purse, .clock span") }
+
+fn is_at_welcome(tab: BrowserTab, day: Int) -> Bool {
+  tab.is_visible("Start") and tab.has_text(css(".goals"), "on day {day}.")
+}
+
+fn go_to(tab: BrowserTab, day: Int) {
+  tab.click("Ledger")
+  tab.type(css("dialog input"), "{day}")
+  tab.click("Go")
+}
+
+test "after a reload, a walk goes on from where it was to the same receipt" {
+  tab = at_kofi()
+  square = text_of(tab, ".stall, .news")
+  tab.reload()
+  expect standing(tab) == paused_at_kofi and tab.is_focused("Resume")
+  expect text_of(tab, ".stall, .news") == square
+  tab.click("Browse")
+  tab.click("Resume")
+  expect text_of(tab, ".terms h2, .amount") == "Kofi offers | 86 Embers | 91 Moons"
+  expect text_of(tab, ".rounding").starts_with("86 × 1.06 = ")
+  walk_on(tab, 7)
+  tab.click("Trade")
+  walk_on(tab, 26)
+  expect text_of(tab, ".sum") == "100 × 0.86 = 86.00 | 86 × 1.30 = 111.80"
+  expect text_of(tab, ".balance strong") == "100 Suns | 111 Suns"
+}
+
+test "a receipt comes back after a reload, and after watching the old hand" {
+  tab = browse()
+  finish_day(tab, [4, 14])
+  shown = ".receipt, .outcome, .goals, .choices"
+  at_the_bell = text_of(tab, shown)
+  tab.reload()
+  expect text_of(tab, ".receipt h2") == "Your receipt for day 1"
+  expect text_of(tab, shown) == at_the_bell
+  expect tab.stored(:local, "ledger") == `{"entries":[{"day":1,"suns":111,"par":207,"stars":1}]}`
+
+  wait(1s)
+  tab.click("Watch the old hand")
+  wait(20s)
+  match each("Stop watching", "Start over", "reload", "reload at the bell") {
+    "Stop watching" => tab.click("Stop watching")
+    "Start over" => {
+      tab.click("Pause")
+      tab.click("Start over")
+    }
+    "reload" => tab.reload()
+    else => {
+      wait(70s)
+      expect tab.is_visible("The old hand's day")
+      tab.reload()
+    }
+  }
+
+  expect text_of(tab, shown) == at_the_bell
+  tab.visit("/")
+  expect is_at_welcome(tab, 2)
+}
+
+test "a deal that was made just before a reload stays made" {
+  tab = browse()
+  tab.click("Trade")
+  tab.reload()
+  tab.click("Browse")
+  tab.click("Resume")
+  expect tab.attribute(css("#stall-orla .line:not(.held)"), "aria-label") == "Suns to Moons at 0.74"
+  tab.press("space")
+  expect text_of(tab, ".purse, .terms h2") == "78 Moons | Traded with Orla"
+  walk_on(tab, 1)
+  expect text_of(tab, ".terms h2, .amount") == "Bram offers | 78 Moons | 120 Gulls"
+  expect text_of(tab, ".rounding").starts_with("78 × 1.54 = ")
+}
+
+test "a walk that was left on open ground comes back there" {
+  tab = open_quietly()
+  tab.click("Start")
+  wait(3.2s * 4 + 600ms)
+  expect text_of(tab, ".terms h2") == "Coming up: Nell"
+  tab.reload()
+  tab.click("Resume")
+  tab.press("space")
+  expect text_of(tab, ".purse, .terms h2") == "100 Suns | Coming up: Nell"
+}
+
+test "trying a day again replaces its receipt without asking, and leaves the ledger alone" {
+  tab = browse()
+  finish_day(tab, [4, 14])
+  ledger = tab.stored(:local, "ledger")
+  if each(false, true) {
+    tab.click("Try this day again")
+  } else {
+    tab.click("Watch the old hand")
+    wait(90s)
+    tab.click("Play this day")
+  }
+
+  tab.reload()
+  expect standing(tab)
+    == "Resume | Start over | 100 Suns | Day 1, lap 1 of 4 | 40 stalls to the bell"
+  expect tab.stored(:local, "ledger") == ledger
+}
+
+test "On to day brings back that day's receipt, which a double click can't throw away" {
+  set_time_limit(120s)
+  tab = browse(address: "/?day=2")
+  finish_day(tab, [])
+  go_to(tab, 1)
+  tab.click("Start")
+  wait(2s)
+  finish_day(tab, [4, 14])
+  tab.click("On to day 2")
+  expect text_of(tab, ".receipt h2") == "Your receipt for day 2"
+  expect tab.is_disabled("Try this day again")
+}
+
+test "two tabs on one day each go on with their own walk, and the one that moved last is kept" {
+  (first, second) = (open_quietly(), open_quietly())
+  for tab in [first, second] {
+    tab.click("Browse")
+    tab.click("Start")
+  }
+
+  wait(2s)
+  first.click("Trade")
+  walk_on(second, 4)
+  second.click("Trade")
+  walk_on(first, 1)
+  expect text_of(first, ".purse, .terms h2") == "78 Moons | Bram offers"
+  expect text_of(second, ".purse, .terms h2") == "86 Embers | Traded with Nell"
+
+  // Neither a pause nor leaving the page is a move.
+  second.click("Pause")
+  second.click("Resume")
+  wait(2s)
+  second.hide()
+  second.reload()
+  expect text_of(second, ".purse, .terms h2") == "78 Moons | Bram offers"
+}
+
+test "a damaged walk opens at its welcome, and harms no other walk and no ledger" {
+  tab = browse(address: "/?day=3")
+  tab.click("Trade")
+  day_3 = text_of(tab, ".purse, .clock")
+  go_to(tab, 1)
+  tab.click("Start")
+  wait(2s)
+  tab.click("Trade")
+  walk_on(tab, 1)
+  tab.click("Trade")
+  ledger = `{"entries":[{"day":2,"suns":150,"par":209,"stars":2}]}`
+  tab.store(:local, "ledger", ledger)
+
+  // In the first of these, Bram is paid in Suns, which he doesn't take.
+  (whole, damage) = each(
+    ("[0,1]", "[1]"),
+    ("[0,1]", "[0,{"1,".repeat(100_000)}1]"),
+    ("[0,1]", "[-1]"),
+    (`"stop":1`, `"stop":41`),
+    (`"stop":1,`, ""),
+    ("}", ""),
+  )
+  text = tab.stored(:local, "walk/1") else panic("day 1 wasn't kept")
+  tab.store(:local, "walk/1", text.replace(whole, damage))
+  tab.reload()
+  expect is_at_welcome(tab, 1)
+  go_to(tab, 3)
+  expect tab.is_visible("Resume") and text_of(tab, ".purse, .clock") == day_3
+  expect tab.stored(:local, "ledger") == ledger
+  go_to(tab, 2)
+  expect text_of(tab, ".goals p").ends_with("Your best is 150.")
+}
