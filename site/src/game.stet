@@ -13,11 +13,14 @@ import ./stroll { Pace, Stroll, counter, longest_frame }
 pub type Phase = welcome | walking | paused | closed
 
 pub live ledger = storage.slot("ledger", Ledger {})
+live last_pace = storage.slot("pace", Pace.stroll)
 
 pub var day = Day(day_in_address() else @ledger.value.first_day_to_win())
 pub var walk = Stroll(@day.news)
 pub var phase = Phase.welcome
-pub var pace = Pace.stroll
+
+// This is the tab's own, so a choice in another tab can't put a clock on this walk.
+pub var pace = @last_pace.value
 
 // This is true while the old hand walks in the player's place.
 pub var is_watching = false
@@ -47,7 +50,9 @@ pub fn open_day(number: DayNumber) {
 fn show_day() {
   set_out(:welcome)
   if day_in_address() != @day.number { router.replace("?day={@day.number}") }
-  @walk = kept.find(@day) else return
+  (left, its_pace) = kept.find(@day) else return
+  @walk = left
+  set_pace(its_pace)
   @phase = if @walk.market.is_closed() { :closed } else { :paused }
 }
 
@@ -62,9 +67,9 @@ pub fn start_over() {
   show_day()
 }
 
-// Only a move calls this, so a tab that's left open never overwrites one that's being played.
+// A tab that's merely left open never calls this, so it can't overwrite one that's being played.
 fn keep_walk() {
-  if not @is_watching { kept.keep(@day.number, @walk) }
+  if not @is_watching { kept.keep(@day.number, @walk, @pace) }
 }
 
 pub fn watch() { set_out(:walking, is_watching: true) }
@@ -100,7 +105,17 @@ pub fn resume() {
   if @phase == :paused { @phase = :walking }
 }
 
-pub fn choose_pace(chosen: Pace) { @pace = chosen }
+pub fn choose_pace(chosen: Pace) {
+  set_pace(chosen)
+
+  // This isn't a move, so it's kept only if the kept walk is still this one.
+  if kept.find(@day) is some((left, _)) and left.progress() == @walk.progress() { keep_walk() }
+}
+
+fn set_pace(chosen: Pace) {
+  @pace = chosen
+  if @last_pace.value != chosen { @last_pace.set(chosen) }
+}
 
 task keep_walking {
   run while @phase == :walking

@@ -2,21 +2,21 @@
 // neither damage to one walk nor a save in another tab can harm the rest.
 import json { Json }
 import ./days { Day, DayNumber }
-import ./stroll { Progress, Stroll, bring_back }
+import ./stroll { Pace, Progress, Stroll, bring_back }
 
-data Saved { progress: Progress }
+data Saved { progress: Progress, pace: Pace }
 Saved is Json { is_saved = true }
 
 fn key_of(day: DayNumber) -> Text { "walk/{day}" }
 
 // A walk that can't be read, or couldn't have been played, is the same as none.
-pub fn find(day: Day) -> Stroll? {
+pub fn find(day: Day) -> (Stroll, Pace)? {
   saved = try json.try_decode<Saved>(try Storage.get(:local, key_of(day.number)))
-  bring_back(day.news, saved.progress)
+  (try bring_back(day.news, saved.progress), saved.pace)
 }
 
-pub fn keep(day: DayNumber, walk: Stroll) {
-  _ = Storage.set(:local, key_of(day), json.encode(Saved { progress: walk.progress() }))
+pub fn keep(day: DayNumber, walk: Stroll, pace: Pace) {
+  _ = Storage.set(:local, key_of(day), json.encode(Saved { progress: walk.progress(), pace }))
 }
 
 pub fn forget(day: DayNumber) { _ = Storage.set(:local, key_of(day), none) }

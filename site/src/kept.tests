@@ -16,6 +16,8 @@ const paused_at_kofi = "Resume | Start over | 86 Embers | Day 1, lap 1 of 4 | 33
 
 fn standing(tab: BrowserTab) -> Text { text_of(tab, ".paused button, .purse, .clock span") }
 
+fn pace_of(tab: BrowserTab) -> Text { text_of(tab, "[aria-pressed=true]") }
+
 fn is_at_welcome(tab: BrowserTab, day: Int) -> Bool {
   tab.is_visible("Start") and tab.has_text(css(".goals"), "on day {day}.")
 }
@@ -32,8 +34,9 @@ test "after a reload, a walk goes on from where it was to the same receipt" {
   tab.reload()
   expect standing(tab) == paused_at_kofi and tab.is_focused("Resume")
   expect text_of(tab, ".stall, .news") == square
-  tab.click("Browse")
+  expect pace_of(tab) == "Browse"
   tab.click("Resume")
+  wait(1m)
   expect text_of(tab, ".terms h2, .amount") == "Kofi offers | 86 Embers | 91 Moons"
   expect text_of(tab, ".rounding").starts_with("86 × 1.06 = ")
   walk_on(tab, 7)
@@ -79,7 +82,6 @@ test "a deal that was made just before a reload stays made" {
   tab = browse()
   tab.click("Trade")
   tab.reload()
-  tab.click("Browse")
   tab.click("Resume")
   expect tab.attribute(css("#stall-orla .line:not(.held)"), "aria-label") == "Suns to Moons at 0.74"
   tab.press("space")
@@ -122,7 +124,7 @@ test "On to day brings back that day's receipt, which a double click can't throw
   set_time_limit(120s)
   tab = browse(address: "/?day=2")
   finish_day(tab, [])
-  go_to(tab, 1)
+  tab.visit("/?day=1")
   tab.click("Start")
   wait(2s)
   finish_day(tab, [4, 14])
@@ -146,8 +148,11 @@ test "two tabs on one day each go on with their own walk, and the one that moved
   expect text_of(first, ".purse, .terms h2") == "78 Moons | Bram offers"
   expect text_of(second, ".purse, .terms h2") == "86 Embers | Traded with Nell"
 
-  // Neither a pause nor leaving the page is a move.
+  // A pause, a change of pace and leaving the page aren't moves.
   second.click("Pause")
+  second.click("Brisk")
+  expect pace_of(first) == "Browse"
+  second.click("Browse")
   second.click("Resume")
   wait(2s)
   second.hide()
@@ -175,6 +180,7 @@ test "a damaged walk opens at its welcome, and harms no other walk and no ledger
     ("[0,1]", "[-1]"),
     (`"stop":1`, `"stop":41`),
     (`"stop":1,`, ""),
+    ("browse", "gallop"),
     ("}", ""),
   )
   text = tab.stored(:local, "walk/1") else panic("day 1 wasn't kept")
@@ -186,4 +192,29 @@ test "a damaged walk opens at its welcome, and harms no other walk and no ledger
   expect tab.stored(:local, "ledger") == ledger
   go_to(tab, 2)
   expect text_of(tab, ".goals p").ends_with("Your best is 150.")
+}
+
+test "a day with no walk has the pace that was last in use" {
+  tab = open_quietly()
+  expect pace_of(tab) == "Stroll"
+  tab.click("Browse")
+  tab.reload()
+  expect is_at_welcome(tab, 1) and pace_of(tab) == "Browse"
+}
+
+test "a puzzle comes back with no clock, whatever pace was chosen on another day" {
+  tab = open_quietly()
+  tab.click("Start")
+  wait(2s)
+  tab.click("Pause")
+  tab.click("Browse")
+  tab.visit("/?day=3")
+  tab.click("Brisk")
+  tab.click("Start")
+  tab.visit("/?day=1")
+  tab.click("Resume")
+  wait(1m)
+  expect pace_of(tab) == "Browse" and text_of(tab, ".terms h2") == "Orla offers"
+  tab.visit("/?day=3")
+  expect pace_of(tab) == "Brisk"
 }
