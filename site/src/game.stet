@@ -15,7 +15,7 @@ pub type Phase = welcome | walking | paused | closed
 pub live ledger = storage.slot("ledger", Ledger {})
 live last_pace = storage.slot("pace", Pace.stroll)
 
-pub var day = Day(day_in_address() else @ledger.value.first_day_to_win())
+pub var day = Day(day_in_address() else kept.day_to_finish() else @ledger.value.first_day_to_win())
 pub var walk = Stroll(@day.news)
 pub var phase = Phase.welcome
 
@@ -67,9 +67,11 @@ pub fn start_over() {
   show_day()
 }
 
-// A tab that's merely left open never calls this, so it can't overwrite one that's being played.
+// This follows each move. A tab that's merely left open can't overwrite one that's being played.
 fn keep_walk() {
-  if not @is_watching { kept.keep(@day.number, @walk, @pace) }
+  if @is_watching { return }
+  kept.keep(@day.number, @walk, @pace)
+  kept.mark_last_walked(@day.number)
 }
 
 pub fn watch() { set_out(:walking, is_watching: true) }
@@ -102,14 +104,17 @@ pub fn pause() {
 }
 
 pub fn resume() {
-  if @phase == :paused { @phase = :walking }
+  if @phase != :paused { return }
+  @phase = :walking
+  if not @is_watching { kept.mark_last_walked(@day.number) }
 }
 
 pub fn choose_pace(chosen: Pace) {
   set_pace(chosen)
 
   // This isn't a move, so it's kept only if the kept walk is still this one.
-  if kept.find(@day) is some((left, _)) and left.progress() == @walk.progress() { keep_walk() }
+  (left, _) = kept.find(@day) else return
+  if not @is_watching and left.progress() == @walk.progress() { kept.keep(@day.number, @walk, chosen) }
 }
 
 fn set_pace(chosen: Pace) {

@@ -20,3 +20,14 @@ pub fn keep(day: DayNumber, walk: Stroll, pace: Pace) {
 }
 
 pub fn forget(day: DayNumber) { _ = Storage.set(:local, key_of(day), none) }
+
+const last_walked_key = "last-walked"
+
+pub fn mark_last_walked(day: DayNumber) { _ = Storage.set(:local, last_walked_key, "{day}") }
+
+// The day that the player last walked, if that walk is unfinished.
+pub fn day_to_finish() -> DayNumber? {
+  day = try DayNumber.of(try Storage.get(:local, last_walked_key)?.to_int())
+  (walk, _) = try find(Day(day))
+  if walk.market.is_closed() { none } else { day }
+}

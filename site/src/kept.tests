@@ -218,3 +218,47 @@ test "a puzzle comes back with no clock, whatever pace was chosen on another day
   tab.visit("/?day=3")
   expect pace_of(tab) == "Brisk"
 }
+
+test "a look at another day, and watching there, leave the walk for an address with no day" {
+  set_time_limit(120s)
+  tab = at_kofi()
+  go_to(tab, 3)
+  expect is_at_welcome(tab, 3) and tab.count(css("dialog")) == 0
+  tab.click("Watch the old hand")
+  tab.press("p")
+  tab.press("p")
+  wait(90s)
+  expect text_of(tab, ".balance strong") == "100 Suns | 228 Suns"
+  tab.reload()
+  expect is_at_welcome(tab, 3)
+  tab.visit("/")
+  expect standing(tab) == paused_at_kofi
+}
+
+test "an address with no day opens the day that was last walked, until that walk is over" {
+  tab = browse(address: "/?day=5")
+  tab.visit("/?day=7")
+  tab.click("Start")
+  tab.visit("/?day=5")
+  tab.click("Brisk")
+  tab.visit("/")
+  expect tab.address() == "/?day=7" and tab.is_visible("Resume")
+
+  tab.visit("/?day=5")
+  tab.click("Resume")
+  tab.visit("/")
+  expect tab.address() == "/?day=5"
+
+  tab.click("Resume")
+  wait(80s)
+  expect text_of(tab, ".receipt h2") == "Your receipt for day 5"
+  tab.visit("/")
+  expect is_at_welcome(tab, 1)
+}
+
+test "a reload stays on its day, though another tab has walked a different one since" {
+  tab = open_quietly()
+  _ = browse(address: "/?day=3")
+  tab.reload()
+  expect is_at_welcome(tab, 1)
+}
