@@ -1,4 +1,5 @@
 import icons { Icon }
+import widgets/dialog
 import widgets/shortcuts
 import widgets/tooltips
 import ./ahead { Ahead }
@@ -6,6 +7,7 @@ import ./focus
 import ./game
 import ./help_dialog { HelpDialog }
 import ./intervals { Outcome, Welcome }
+import ./kept
 import ./keys
 import ./ledger_dialog { LedgerDialog }
 import ./news_list { NewsList }
@@ -22,6 +24,11 @@ claim before Stroll.advance(_, seconds, _) { not (seconds > longest_frame) }
 
 // The walk advances in just one place, which waits for a frame each time.
 claim never uses Stroll.advance except [game.walk_to_the_bell]
+
+// A walk that has a trade in it is forgotten only if the player agrees.
+claim before kept.forget(_) {
+  game.has_trades_to_lose returned false or dialog.confirm returned true
+}
 
 type Sheet = ledger | help
 
@@ -49,6 +56,23 @@ fn hear_key(event: KeyEvent) {
   }
 }
 
+action ask_to_start_over() {
+  skip if running
+
+  if game.has_trades_to_lose() {
+    is_agreed = await dialog.confirm(
+      "Start day {game.day.number} over?",
+      detail: "This walk and its trades will be forgotten. Your ledger stays as it is.",
+      accept: "Forget this walk",
+      decline: "Keep my walk",
+      is_destructive: true,
+    )
+    if not is_agreed { return }
+  }
+
+  game.start_over()
+}
+
 view Page() {
   <main class="dark phase-{game.phase.name}" on.keydown={hear_key(event)}>
     <Header/>
@@ -62,7 +86,7 @@ view Page() {
       if game.phase == :paused {
         <div class="paused">
           <button class="primary" autofocus on.click={game.resume()}>"Resume"</button>
-          <button on.click={game.start_over()}>"Start over"</button>
+          <button on.click={ask_to_start_over()}>"Start over"</button>
         </div>
       }
     </div>
@@ -82,6 +106,7 @@ view Page() {
     </div>
     if @sheet == :ledger { <LedgerDialog on.close={@sheet = none}/> }
     if @sheet == :help { <HelpDialog on.close={@sheet = none}/> }
+    <dialog.ConfirmDialog/>
     <tooltips.Tooltips/>
   </main>
 }

@@ -61,6 +61,13 @@ pub fn start() {
   keep_walk()
 }
 
+// The walk that's kept may be another tab's, and starting over forgets that too.
+pub fn has_trades_to_lose() -> Bool {
+  if @is_watching { return false }
+  not @walk.market.trades.is_empty()
+    or (kept.find(@day) is some((left, _)) and not left.market.trades.is_empty())
+}
+
 // Starting over from the old hand's walk only stops the watching.
 pub fn start_over() {
   if not @is_watching { kept.forget(@day.number) }

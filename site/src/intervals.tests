@@ -87,6 +87,7 @@ test "starting over from a pause puts everything back" {
   tab.click("Trade")
   tab.click("Pause")
   tab.click("Start over")
+  tab.click("Forget this walk")
   tab.click("Start")
   wait(2s)
   expect text_of(tab, ".rounding") == "100 × 0.78 = 78.00, with nothing to round"

@@ -262,3 +262,45 @@ test "a reload stays on its day, though another tab has walked a different one s
   tab.reload()
   expect is_at_welcome(tab, 1)
 }
+
+test "Start over asks before it forgets a trade, and declining has the focus" {
+  tab = at_kofi()
+  ledger = `{"entries":[{"day":1,"suns":150,"par":207,"stars":2}]}`
+  tab.store(:local, "ledger", ledger)
+  tab.click("Pause")
+  tab.click("Start over")
+  expect tab.is_focused("Keep my walk")
+
+  // The walk can't be resumed behind the question.
+  tab.press("p")
+  tab.press(each("space", "escape"))
+  expect tab.count(css("dialog")) == 0 and standing(tab) == paused_at_kofi
+  tab.reload()
+  expect standing(tab) == paused_at_kofi
+
+  tab.click("Start over")
+  tab.click("Forget this walk")
+  expect is_at_welcome(tab, 1) and tab.is_focused("Start")
+  tab.reload()
+  expect is_at_welcome(tab, 1) and tab.stored(:local, "ledger") == ledger
+}
+
+test "Start over doesn't ask if no trade has been made" {
+  tab = browse()
+  walk_on(tab, 7)
+  tab.click("Pause")
+  tab.click("Start over")
+  expect is_at_welcome(tab, 1) and tab.count(css("dialog")) == 0
+  tab.reload()
+  expect is_at_welcome(tab, 1)
+}
+
+test "Start over asks if the trade that it would forget was made in another tab" {
+  first = browse()
+  first.click("Pause")
+  second = open_quietly()
+  second.click("Resume")
+  second.click("Trade")
+  first.click("Start over")
+  expect first.is_focused("Keep my walk")
+}
