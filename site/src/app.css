@@ -14,6 +14,7 @@ h1 { margin-right: auto; font-size: 1.25rem; font-style: italic }
 .paused { position: absolute; top: 57%; left: 50%; display: grid; gap: .5rem; width: 11rem; padding: .75rem; translate: -50% -50%; border-radius: 14px; background: var(--night); box-shadow: 0 6px 30px #0008 }
 
 .panel { grid-area: panel; display: flex; flex-direction: column; gap: 1rem; padding: .5rem 1.25rem 1rem; overflow-y: auto }
+.unsaved { color: var(--loss); font-size: .85rem }
 .segmented { align-self: start; flex: none }
 .pace-hint { margin: auto 0 -.6rem; color: var(--faint-chalk); font-size: .8rem }
 

@@ -102,6 +102,9 @@ view Page() {
           <NewsList market={game.market}/>
         }
       }
+      if kept.has_failed {
+        <p class="unsaved" role="alert">"This browser can't save, so a reload would lose your latest moves."</p>
+      }
       <Paces/>
     </div>
     if @sheet == :ledger { <LedgerDialog on.close={@sheet = none}/> }

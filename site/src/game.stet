@@ -13,7 +13,7 @@ import ./stroll { Pace, Stroll, counter, longest_frame }
 pub type Phase = welcome | walking | paused | closed
 
 pub live ledger = storage.slot("ledger", Ledger {})
-live last_pace = storage.slot("pace", Pace.stroll)
+live last_pace = storage.slot("pace", Pace.stroll, shows_notice: false)
 
 pub var day = Day(day_in_address() else kept.day_to_finish() else @ledger.value.first_day_to_win())
 pub var walk = Stroll(@day.news)

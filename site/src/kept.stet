@@ -7,19 +7,33 @@ import ./stroll { Pace, Progress, Stroll, bring_back }
 data Saved { progress: Progress, pace: Pace }
 Saved is Json { is_saved = true }
 
+// The walks that the browser refused to save. They can still be brought back until a reload.
+var unsaved = Map<DayNumber, Text>()
+
+pub live has_failed = not @unsaved.is_empty()
+
 fn key_of(day: DayNumber) -> Text { "walk/{day}" }
 
 // A walk that can't be read, or couldn't have been played, is the same as none.
 pub fn find(day: Day) -> (Stroll, Pace)? {
-  saved = try json.try_decode<Saved>(try Storage.get(:local, key_of(day.number)))
+  text = @unsaved.get(day.number) else try Storage.get(:local, key_of(day.number))
+  saved = try json.try_decode<Saved>(text)
   (try bring_back(day.news, saved.progress), saved.pace)
 }
 
 pub fn keep(day: DayNumber, walk: Stroll, pace: Pace) {
-  _ = Storage.set(:local, key_of(day), json.encode(Saved { progress: walk.progress(), pace }))
+  text = json.encode(Saved { progress: walk.progress(), pace })
+  if Storage.set(:local, key_of(day), text) {
+    _ = @unsaved.swap_remove(day)
+  } else {
+    @unsaved[day] = text
+  }
 }
 
-pub fn forget(day: DayNumber) { _ = Storage.set(:local, key_of(day), none) }
+pub fn forget(day: DayNumber) {
+  _ = @unsaved.swap_remove(day)
+  _ = Storage.set(:local, key_of(day), none)
+}
 
 const last_walked_key = "last-walked"
 

@@ -304,3 +304,39 @@ test "Start over asks if the trade that it would forget was made in another tab"
   first.click("Start over")
   expect first.is_focused("Keep my walk")
 }
+
+test "if the browser can't save, the game says so and plays to the bell" {
+  tab = open_quietly()
+  tab.set_storage_full(true)
+  tab.click("Browse")
+  tab.click("Start")
+  wait(2s)
+  expect text_of(tab, ".unsaved")
+    == "This browser can't save, so a reload would lose your latest moves."
+  finish_day(tab, [4, 14])
+  tab.click("Watch the old hand")
+  tab.click("Stop watching")
+  expect text_of(tab, ".balance strong") == "100 Suns | 111 Suns"
+}
+
+test "a walk that couldn't be saved is saved whole at the next move that can be" {
+  tab = browse()
+  tab.set_storage_full(true)
+  walk_on(tab, 4)
+  tab.click("Trade")
+  expect tab.count(css(".unsaved")) == 1
+  tab.set_storage_full(false)
+  walk_on(tab, 3)
+  expect tab.count(css(".unsaved")) == 0
+  tab.reload()
+  expect standing(tab) == paused_at_kofi
+}
+
+test "Start over forgets a walk that couldn't be saved" {
+  tab = browse()
+  tab.set_storage_full(true)
+  walk_on(tab, 1)
+  tab.click("Pause")
+  tab.click("Start over")
+  expect is_at_welcome(tab, 1)
+}
