@@ -1,6 +1,7 @@
 // Whether it was Tab that put the focus on a button. The browser's :focus-visible can't tell,
 // since any key turns that on for a button that was clicked.
 import browser
+import page
 
 var tabbed_to: HTMLButtonElement? = none
 
@@ -33,6 +34,9 @@ fn is_tab(event: KeyboardEvent) -> Bool {
 }
 
 fn arrive_by_tab() {
-  @tabbed_to = document.active_element?.as<HTMLButtonElement>()
   @is_tabbing = false
+
+  // A dialog gives the focus back to the button that opened it, so that's the one to remember.
+  if page.exists("dialog[open]") { return }
+  @tabbed_to = document.active_element?.as<HTMLButtonElement>()
 }

@@ -200,3 +200,22 @@ test "after a trade by Space on Trade, the keys still work at the next stall" {
   tab.press("space")
   expect text_of(tab, ".purse") == "120 Gulls"
 }
+
+test "when a dialog gives the focus back to a button, Space goes by how it first came there" {
+  tab = browse()
+  tab.press("p")
+  was_tabbed_to = each(false, true)
+  if was_tabbed_to {
+    tab_to(tab, "How to play", key: "shift+tab")
+    tab.press("space")
+  } else {
+    tab.click("How to play")
+  }
+
+  tab_to(tab, "Close")
+  tab.press("space")
+  tab.press("p")
+  tab.press("space")
+  expect text_of(tab, ".purse, dialog h2")
+    == if was_tabbed_to { "100 Suns | How to play" } else { "78 Moons" }
+}
