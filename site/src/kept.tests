@@ -1,4 +1,5 @@
-import test_tabs { BrowserTab, css, wait }
+import random
+import test_tabs { BrowserTab, css, role, wait }
 import ./tabs { browse, finish_day, open_quietly, text_of, walk_on }
 
 with test_tabs
@@ -19,7 +20,7 @@ fn standing(tab: BrowserTab) -> Text { text_of(tab, ".paused button, .purse, .cl
 fn pace_of(tab: BrowserTab) -> Text { text_of(tab, "[aria-pressed=true]") }
 
 fn is_at_welcome(tab: BrowserTab, day: Int) -> Bool {
-  tab.is_visible("Start") and tab.has_text(css(".goals"), "on day {day}.")
+  tab.is_visible(role(:button, "Start")) and tab.has_text(css(".goals"), "on day {day}.")
 }
 
 fn go_to(tab: BrowserTab, day: Int) {
@@ -47,6 +48,7 @@ test "after a reload, a walk goes on from where it was to the same receipt" {
 }
 
 test "a receipt comes back after a reload, and after watching the old hand" {
+  set_time_limit(120s)
   tab = browse()
   finish_day(tab, [4, 14])
   shown = ".receipt, .outcome, .goals, .choices"
@@ -161,6 +163,7 @@ test "two tabs on one day each go on with their own walk, and the one that moved
 }
 
 test "a damaged walk opens at its welcome, and harms no other walk and no ledger" {
+  set_time_limit(120s)
   tab = browse(address: "/?day=3")
   tab.click("Trade")
   day_3 = text_of(tab, ".purse, .clock")
@@ -339,4 +342,79 @@ test "Start over forgets a walk that couldn't be saved" {
   tab.click("Pause")
   tab.click("Start over")
   expect is_at_welcome(tab, 1)
+}
+
+type Errand = play | play_to_the_bell | change_pace | watch | start_over | leave
+
+// All that the page shows of a walk, which is empty at the welcome.
+fn picture(tab: BrowserTab) -> Text {
+  if tab.is_visible(role(:button, "Start")) { return "" }
+  text_of(tab, ".stall, .purse, .clock, .terms, .news, .receipt, [aria-pressed=true]")
+}
+
+test "whatever is done on other days, and however much watching, each day opens as it was left" {
+  set_time_limit(5m)
+  var rng = random.new(each(1..=4))
+  tab = open_quietly()
+  var day = 1, left = Map<Int, Text>()
+  for _ in 0..60 {
+    wait(1s)
+    is_paused = tab.is_visible("Resume")
+    match Errand.all[rng.below(Errand.all.size)] {
+      :play => {
+        tab.click("Browse")
+        tab.click(way_to_walk(tab))
+        for _ in 0..rng.below(8) {
+          wait(1.5s)
+          tab.press(if rng.below(2) == 0 { "space" } else { "right" })
+        }
+
+        tab.press("p")
+      }
+      :play_to_the_bell => {
+        if not is_paused { continue }
+        tab.click("Resume")
+        while not tab.is_visible("Try this day again") {
+          tab.press("right")
+          wait(500ms)
+        }
+      }
+      :change_pace => tab.click(["Browse", "Stroll", "Brisk"][rng.below(3)])
+      :start_over => {
+        if not is_paused { continue }
+        tab.click("Start over")
+        if tab.is_visible("Forget this walk") { tab.click("Forget this walk") }
+        expect is_at_welcome(tab, day)
+      }
+      :watch => {
+        if is_paused { continue }
+        tab.click("Watch the old hand")
+        wait(12s)
+        tab.click("Brisk")
+        tab.click("Stop watching")
+        expect picture(tab) == (left.get(day) else "")
+      }
+      :leave => {
+        day = 1 + rng.below(3)
+        tab.visit("/?day={day}")
+        expect picture(tab) == (left.get(day) else "")
+      }
+    }
+
+    left[day] = picture(tab)
+  }
+}
+
+fn way_to_walk(tab: BrowserTab) -> Text {
+  if tab.is_visible("Resume") { return "Resume" }
+  if tab.is_visible(role(:button, "Start")) { "Start" } else { "Try this day again" }
+}
+
+test "the longest walk, with a trade at every stall, comes back whole" {
+  set_time_limit(120s)
+  tab = browse(address: "/?day=12")
+  finish_day(tab, List.filled_by(40, stop => stop))
+  receipt = text_of(tab, ".receipt")
+  tab.reload()
+  expect tab.count(css(".sum")) == 40 and text_of(tab, ".receipt") == receipt
 }
