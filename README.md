@@ -50,14 +50,16 @@ The brief left these open:
 - Opening a day in any way brings its walk back: paused if it's unfinished, and otherwise as its
   receipt. A day with no walk opens at its welcome.
 - If you left alongside a stall, you come back with all of that stall's time. If you left on the open
-  ground before it, you come back at the start of that.
+  ground before it, you come back at the start of that. A Walk on that hadn't yet left its stall has
+  to be pressed again.
 - A reload stays on the day that was showing. An address with no day opens the day that you last
-  walked, if that walk is unfinished, and otherwise the first day without a star.
+  walked, if that walk is unfinished, and otherwise the first day without a star. Resuming counts as
+  walking, but looking and watching don't.
 - A walk comes back at its own pace, whatever you've chosen on other days since. A day with no walk
   has the pace that was last in use.
 - Start over forgets that day's walk. It asks first if the walk has a trade in it, with the focus on
-  declining. Try this day again and Play this day replace a finished walk without asking. None of
-  these touches the ledger.
+  declining. It also asks if another tab has kept a walk of that day with a trade. Try this day again
+  and Play this day replace a finished walk without asking. None of these touches the ledger.
 - Nothing that you do on another day, and no watching, changes or drops a kept walk. The old hand's
   walk is never kept, and Start over while you watch is the same as Stop watching.
 - Two tabs on the same day each go on with their own walk, and the one that moved last is kept,
@@ -89,7 +91,13 @@ For any news and any presses:
   lines at the fair rate less the cut. Walking changes no other board, and never the purse.
 - Those are the only ways in which a method of `Market`, or of `Stroll`, which the page calls,
   changes a market, even a method that's added later. A plain function in those two files could go
-  around that, and the page replaces the whole walk to start afresh.
+  around that, and the page replaces the whole walk to start afresh or to bring one back.
+- A walk that's brought back is one that the rules allow, with just the trades and the stop that
+  were kept. It has the same purse, boards, news and trades as the walk that they were taken from.
+  A real walk is refused only if it has a trade at a stall that the walker isn't yet alongside. That
+  this never happens, and the saving and loading themselves, are only tested.
+- Start over forgets a walk only if you agreed, or if the page found no trade to lose. That check is
+  only tested.
 - Every stop begins on open ground, and an offer never changes while it can be taken.
 - However late a frame comes, the page never carries the walker past a stall without a frame
   alongside it. It advances once a frame at most, and by a tenth of a second at most.
@@ -109,9 +117,9 @@ For any news and any presses:
 - On a numbered day, any profit in Suns earns a star, nothing less does, and matching the old hand
   earns all three.
 
-The proofs stop at the rules' files, apart from those about late frames, which rely on Stet's
-experimental model of a page. They're about calls that return, and none says that a call can't
-panic.
+The proofs stop at the rules' files, apart from those about late frames and Start over, which rely
+on Stet's experimental model of a page. They're about calls that return, and none says that a call
+can't panic.
 
 That a day can be won is checked on every call: news is drawn until the old hand, playing by the
 rules, at least doubles the purse, and that result is proved to be the day's par.
@@ -135,15 +143,19 @@ rules, at least doubles the purse, and that result is proved to be the day's par
 - That the offer, its buttons and a warning show without scrolling, and that the receipt and the
   dialogs can be read, in 17 sizes of window from 320 by 568 and 640 by 360 up. In a smaller one,
   Trade may have to be scrolled to.
+- That each move is saved, and that every day opens as it was left after random play, watching and
+  visits to other days. Also the pace that comes back, two tabs, damaged walks, full storage, and
+  which day an address opens.
 - That Space does just what Enter does on each button that Tab reaches, and otherwise trades, after
   random clicks, Tabs and keys.
 - Saving the ledger, the other keys, and the wait after the bell. No test listens to the sound.
 
 ## The code
 
-It's all in site/src. The rules have no vars or views: coins, stalls, news, market, stroll, receipt,
-outlook, old_hand, days and ledger, which are best read in that order. game.stet has the game's
-state, app.stet lays out the page, and square.stet puts the picture together.
+It's all in site/src. The rules have no vars or views: coins, stalls, news, market, replay, stroll,
+receipt, outlook, old_hand, days and ledger, which are best read in that order. game.stet has the
+game's state, kept.stet saves the walks, focus.stet follows Tab, app.stet lays out the page, and
+square.stet puts the picture together.
 
 The page uses Stet's look, icons, dialog, shortcuts and tooltips, and extra/data_table for the
 ledger. The receipt is numbered lists and not a data table, because its lines sit inside their loops
