@@ -49,17 +49,17 @@ The brief left these open:
   the same purse and the same receipt.
 - Opening a day in any way brings its walk back: paused if it's unfinished, and otherwise as its
   receipt. A day with no walk opens at its welcome.
-- If you left alongside a stall, you come back with all of that stall's time. If you left on the open
-  ground before it, you come back at the start of that. A Walk on that hadn't yet left its stall has
-  to be pressed again.
+- If you left alongside a stall, you come back with all of that stall's time. If you left on the
+  open ground before it, you come back at the start of that. A Walk on that hadn't yet left its
+  stall has to be pressed again.
 - A reload stays on the day that was showing. An address with no day opens the day that you last
   walked, if that walk is unfinished, and otherwise the first day without a star. Resuming counts as
   walking, but looking and watching don't.
 - A walk comes back at its own pace, whatever you've chosen on other days since. A day with no walk
   has the pace that was last in use.
 - Start over forgets that day's walk. It asks first if the walk has a trade in it, with the focus on
-  declining. It also asks if another tab has kept a walk of that day with a trade. Try this day again
-  and Play this day replace a finished walk without asking. None of these touches the ledger.
+  declining. It also asks if another tab has kept a walk of that day with a trade. Try this day
+  again and Play this day replace a finished walk without asking. None of these touches the ledger.
 - Nothing that you do on another day, and no watching, changes or drops a kept walk. The old hand's
   walk is never kept, and Start over while you watch is the same as Stop watching.
 - Two tabs on the same day each go on with their own walk, and the one that moved last is kept,

@@ -103,7 +103,9 @@ view Page() {
         }
       }
       if kept.has_failed {
-        <p class="unsaved" role="alert">"This browser can't save, so a reload would lose your latest moves."</p>
+        <p class="unsaved" role="alert">
+          "This browser can't save, so a reload would lose your latest moves."
+        </p>
       }
       <Paces/>
     </div>

@@ -118,10 +118,11 @@ pub fn resume() {
 
 pub fn choose_pace(chosen: Pace) {
   set_pace(chosen)
+  if @is_watching { return }
 
   // This isn't a move, so it's kept only if the kept walk is still this one.
   (left, _) = kept.find(@day) else return
-  if not @is_watching and left.progress() == @walk.progress() { kept.keep(@day.number, @walk, chosen) }
+  if left.progress() == @walk.progress() { kept.keep(@day.number, @walk, chosen) }
 }
 
 fn set_pace(chosen: Pace) {

@@ -10,6 +10,7 @@ pub table Pace | label: Str | seconds_per_stop: F64 | hint: Str {
   stroll       | "Stroll"   | 3.2                   | "You pass a stall in about three seconds."
   brisk        | "Brisk"    | 1.8                   | "You pass a stall in under two seconds."
 }
+
 pub Pace is Json
 
 // Each stop begins with open ground, where a press does nothing. That catches a press that was
