@@ -34,7 +34,10 @@ The brief left these open:
   an offer never changes while it can be taken.
 - Nothing is converted at the closing bell. A purse that isn't in Suns earns no stars.
 - The choices at the bell do nothing for a second, so that a click that was meant for the last stall
-  can't throw the receipt away.
+  can't throw the receipt away, or start or drop a practice.
+- Every line of a receipt gives its changer and its lap.
+- There's no time-left bar at Browse. The old hand walks at Brisk whatever pace is chosen, so the
+  bar stays while you watch.
 - A loop runs from Suns back to Suns. A return to another currency on the way is drawn as a side
   loop. Loops may nest, but a stretch that begins inside a finished loop and ends outside it isn't
   counted as another. Overlapping loops would count most trades several times.
@@ -68,6 +71,42 @@ The brief left these open:
   welcome, and nothing else is harmed.
 - If the browser can't save, the game says so and plays on. Your walks then last until a reload,
   which brings back what was last saved.
+
+### Turning points
+
+- A turning point is an offer where you chose otherwise than the old hand would have, with your purse
+  and boards, and only the news that had landed. Go over my walk lists them in order, from par to
+  your result. The old hand's receipt has none, and no practice.
+- Each has two figures: the Suns that the old hand would have finished with, taking over after its
+  own choice, and after yours. It meets later news as that lands. A finish in another currency counts
+  as 0, and the line says so.
+- The difference is the point's cost or gain, and is listed even if it's 0. The greatest cost, if
+  there's any, is marked, and the earliest on a tie.
+- **Par, less the costs, plus the gains, is exactly your final Suns,** or 0 if you finished in another
+  currency.
+- Each shows the trades that the old hand would have made from that stall on, up to the first that
+  gives Suns. So if it would have kept its Suns there, you see its next loop.
+- A reload while you go over a walk shows its receipt.
+
+### Practice
+
+- Practice from here, on a turning point or a trade, opens paused alongside that stall, before any
+  deal there. **It starts just where you stood,** with the purse, boards, news and earlier trades that
+  you had, so the same presses from there give the same sums and final purse.
+- **Practice never changes your real walk or the ledger,** whatever you reload or open.
+- A practice is marked as one, and follows the usual rules. Alongside an offer, it says whether the
+  old hand would trade or pass, which a real walk never does.
+- It starts at Browse. Its pace is its own, and never counts as the one that was last in use.
+- Its bell shows a practice receipt for the whole day, beside your real result, with no stars and no
+  On to day. You can go over that and practice from it, which replaces the practice.
+- Back to my walk takes the place of Start over, Try this day again and watching. It drops the day's
+  practice without asking, and shows your real walk as it's now kept.
+- Each day keeps one practice, which comes back as a walk does, however the day is opened. Starting,
+  resuming or moving in one counts as walking that day, for an address with no day.
+- A practice comes back only while the walk that it came from is still the kept one. Another try is
+  another walk, even with the same trades. If another tab has replaced the walk, the practice plays
+  on in its own tab, and is no longer kept.
+- If a kept practice can't be read, or couldn't have been played, the real receipt shows.
 
 ### Space and the focus
 
