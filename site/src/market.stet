@@ -17,6 +17,12 @@ pub fn stall_at(stop: Stop) -> Stall {
   Stall.all[stop % stall_count]
 }
 
+// Laps are counted from 1, and the bell rings on the last.
+pub fn lap_at(stop: Stop) -> Int { min(stop / stall_count + 1, lap_count) }
+
+// Each changer is visited four times, so it takes the lap to name a stop, as in "Nell, lap 2".
+pub fn visit_text(stop: Stop) -> Text { "{stall_at(stop).changer}, lap {lap_at(stop)}" }
+
 // Whether each trade paid exactly the purse that the one before it left.
 pub spec fn is_unbroken(trades: [Trade]) -> Bool {
   every i in 0..trades.size { trades[i].exchange.paid == purse_before(trades, i) }

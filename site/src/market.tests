@@ -124,3 +124,6 @@ test "a changer who has heard all the news goes by the harbor, and offers no bar
     }
   }
 }
+
+expect visit_text(0) == "Orla, lap 1" and visit_text(9) == "Zeno, lap 1"
+expect visit_text(10) == "Orla, lap 2" and visit_text(39) == "Zeno, lap 4"

@@ -1,11 +1,10 @@
 // What the player holds, and how much of the day is left.
 import ./coin_art { CoinIcon }
-import ./market { Market, closing_stop, lap_count }
-import ./stalls { stall_count }
+import ./market { Market, closing_stop, lap_at, lap_count }
 
 pub view PurseCard(market: Market, day_number: Int) {
   purse = market.purse
-  lap = min(market.stop / stall_count + 1, lap_count)
+  lap = lap_at(market.stop)
   left = closing_stop - market.stop
 
   <section aria-label="The purse">

@@ -35,8 +35,8 @@ li::marker { color: var(--tone); font-weight: 700 }
 
 /* The torn edge would cut off a line that's too long, so a line wraps between its parts. */
 li span { display: inline-block; white-space: nowrap }
-.changer { min-width: max(16%, 3em); font-style: italic }
-.sum { min-width: max(48%, 9.6em) }
+.changer { min-width: max(24%, 6em); font-style: italic }
+.sum { min-width: max(42%, 9.6em) }
 .got { font-weight: 600 }
 .got :global(svg) { margin-right: .3em }
 

@@ -2,7 +2,7 @@
 import ./coin_art { CoinIcon }
 import ./coins { Purse, opening_purse }
 import ./loop_art { LoopArt }
-import ./market { Trade, stall_at }
+import ./market { Trade, visit_text }
 import ./receipt { Loop, Receipt }
 
 pub view ReceiptPaper(receipt: Receipt, title: Str) {
@@ -49,7 +49,7 @@ view Stretch(trades: List<Trade>, from: Size, to: Size, asides: List<Loop>) {
     <ol start={from + 1}>
       for trade in trades[from..to] {
         <li>
-          <span class="changer">{stall_at(trade.stop).changer}</span>
+          <span class="changer">{visit_text(trade.stop)}</span>
           <span class="sum">{trade.exchange.sum_text()}</span>
           <span class="got">
             <CoinIcon currency={trade.exchange.received.currency}/>

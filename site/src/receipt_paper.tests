@@ -15,7 +15,8 @@ test "the receipt draws each loop, and its sums lead to the final purse" {
     "86 Embers", "111 Suns", "135 Gulls", "90 Embers", "119 Moons", "102 Gulls", "93 Suns",
     "68 Embers", "59 Gulls",
   ]
-  expect text_of(tab, ".loop.lost .changer") == "Idris | Petra | Kofi | Bram | Idris"
+  expect text_of(tab, ".loop.lost .changer")
+    == "Idris, lap 2 | Petra, lap 2 | Kofi, lap 2 | Bram, lap 3 | Idris, lap 3"
   expect text_of(tab, ".loop h3 strong") == "+11 Suns | −18 Suns | Never back in Suns"
   expect text_of(tab, ".side-loop.lost p") == "Side loop, trades 4 to 6: −33 Gulls"
   expect text_of(tab, ".balance strong") == "100 Suns | 59 Gulls"
