@@ -16,6 +16,7 @@ h2 { font-size: 1.1rem; font-style: italic; color: var(--faint-chalk) }
 
 .time-left { height: 4px; margin: .6rem 0; border-radius: 2px; background: #ffffff22 }
 .open .time-left { background: #f7d774 }
+.no-clock { visibility: hidden }
 .buttons { display: grid; grid-template-columns: 3fr 2fr; gap: .5rem }
 .buttons button { min-height: 3rem; touch-action: manipulation }
 .trade { font-size: 1.15rem; font-weight: 700 }

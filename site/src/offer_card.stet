@@ -11,6 +11,9 @@ pub view OfferCard() {
   live changer = stall_at(@market.stop).changer
   live time_left = min(1.0, (1.0 - game.walk.stride) / (1.0 - open_ground))
 
+  // The old hand never waits, whatever pace is chosen.
+  live has_clock = game.pace != :browse or game.is_watching
+
   <section class="offer" class.open={game.can_trade} aria-label="The offer">
     <div class="terms" aria-live={if game.pace == :browse { "polite" } else { "off" }}>
       if @market.offer() is some(offer) {
@@ -28,7 +31,11 @@ pub view OfferCard() {
         <NoOffer market={@market}/>
       }
     </div>
-    <div class="time-left" style.width="{(100.0 * @time_left).round_to(1)}%"></div>
+    <div
+      class="time-left"
+      class.no-clock={not @has_clock}
+      style.width="{(100.0 * @time_left).round_to(1)}%"
+    ></div>
     <div class="buttons">
       if game.is_watching {
         <button on.click={game.open_day(game.day.number)}>"Stop watching"</button>

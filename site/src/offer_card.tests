@@ -48,6 +48,19 @@ test "an offer can be read on the way, but taken only alongside" {
   expect text_of(tab, ".terms h2") == "Passing Bram"
 }
 
+test "the time-left bar shows only while there's a clock" {
+  tab = browse()
+  expect not tab.is_visible(css(".time-left"))
+  tab.click(each("Stroll", "Brisk"))
+  expect tab.is_visible(css(".time-left"))
+  tab.click("Browse")
+  expect not tab.is_visible(css(".time-left"))
+
+  tab.visit("/?day=2")
+  tab.click("Watch the old hand")
+  expect tab.is_visible(css(".time-left"))
+}
+
 test "a pause or a hidden tab stops the walk" {
   tab = open_quietly()
   tab.click("Start")
