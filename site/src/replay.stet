@@ -75,3 +75,22 @@ fn arrive(news: [News], traded_at: [Stop], stop: Stop) -> Market? {
 proof fn one_way_on(before: Market, one: Market, another: Market) {
   claim if one.is_one_stop_after(before) and another.is_one_stop_after(before) { one == another }
 }
+
+pub fn has_traded_at(walk: Market, stop: Int) -> Bool {
+  walk.trades.any(trade => trade.stop == stop)
+}
+
+// The market at the next stop, after taking any offer that's here or passing it by.
+pub fn moved_on(take market: Market, is_trading: Bool) -> Market {
+  var next = market
+  if is_trading and next.offer() is some(offer) { _ = next.accept(offer) }
+  next.walk_on()
+  next
+}
+
+// The market as this walk found it at `stop`, before any deal there.
+pub fn rewind(walk: Market, stop: Stop) -> Market {
+  var market = Market(walk.news)
+  for earlier in 0..stop { market = moved_on(market, has_traded_at(walk, earlier)) }
+  market
+}

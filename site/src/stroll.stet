@@ -3,7 +3,7 @@ import json { Json }
 import ./coins { Exchange }
 import ./market { Market, Stop }
 import ./news { News }
-import ./replay { is_reachable, replay, trade_stops }
+import ./replay { is_reachable, replay, rewind, trade_stops }
 
 pub table Pace | label: Str | seconds_per_stop: F64 | hint: Str {
   browse       | "Browse"   | 1.6                   | "You wait at each stall, for as long as you like."
@@ -143,4 +143,9 @@ pub fn bring_back(news: [News], progress: Progress) -> Stroll? {
   if back.is_alongside() != progress.is_alongside { return none }
   if back.market.has_traded_here() and not back.is_alongside() { return none }
   back
+}
+
+// The walk as it was on coming alongside the stall at `stop`, before any deal there.
+pub fn Stroll.rewound(self, stop: Stop) -> Stroll {
+  Stroll { market: rewind(@market, stop), stride: open_ground }
 }

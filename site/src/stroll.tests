@@ -1,4 +1,4 @@
-import ./helpers { Ship, news_of }
+import ./helpers { Ship, moments, news_of }
 
 fn Stroll.run(edit self, seconds: F64, pace: Pace) {
   for _ in 0..(seconds * 100.0).to_int_clamped(0, 100_000) { @advance(0.01, pace) }
@@ -114,4 +114,23 @@ test "a walk that the rules don't allow doesn't come back" {
   // These trade from open ground, and stand by a stall after the bell.
   expect not can_come_back([4], 4, is_alongside: false)
   expect not can_come_back([], 40)
+}
+
+test "a rewound walk is just where the player stood, and the same presses end it as before" (
+  ships: List<Ship>,
+  presses: [Bool; 40],
+  stop: Stop,
+) {
+  seen = moments(news_of(ships), presses)
+  walk = Stroll { market: seen.last() else panic("every day has a bell") }
+  var again = walk.rewound(stop)
+  expect again.market == seen.first_where(market => market.stop == stop)
+  expect again.is_alongside() == (stop < 40)
+  for is_pressed in presses[stop..] {
+    if is_pressed { again.obey(:trade) }
+    again.obey(:walk_on)
+    again.obey(:wait_long)
+  }
+
+  expect again.market == walk.market
 }
