@@ -23,6 +23,13 @@ pub fn Purse.is_home(self) -> Bool {
   @currency == opening_purse.currency
 }
 
+// What a purse counts for at the bell, where nothing is converted.
+pub fn Purse.score(self) -> Int {
+  claim result == if @currency == :sun { @coins } else { 0 }
+
+  if @is_home() { @coins } else { 0 }
+}
+
 pub fn Purse.text(self) -> Text { "{@coins.with_commas()} {@currency.noun(@coins)}" }
 
 // What one coin fetches, in hundredths of another. A board shows both decimals, so the rate that

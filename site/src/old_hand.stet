@@ -42,7 +42,13 @@ fn suns_per_coin(boards: [Board]) -> List<F64> {
 pub fn play(news: [News]) -> Market {
   claim result.is_closed() and result.news == news
 
-  var market = Market(news)
+  take_over(Market(news))
+}
+
+// The market at the bell, if the old hand walks the rest of the day. It meets later news as that
+// lands.
+pub fn take_over(start: Market) -> Market {
+  var market = start
   while not market.is_closed() {
     if choice(market) is some(offer) { _ = market.accept(offer) }
     market.walk_on()
