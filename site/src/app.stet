@@ -15,6 +15,7 @@ import ./offer_card { OfferCard }
 import ./purse_card { PurseCard }
 import ./receipt { Receipt }
 import ./receipt_paper { ReceiptPaper }
+import ./review_paper { ReviewPaper }
 import ./sound
 import ./square { Square }
 import ./stroll { Pace, Stroll, longest_frame }
@@ -78,11 +79,7 @@ view Page() {
     <Header/>
     <div class="stage">
       <Square/>
-      if game.phase == :closed {
-        <div class="tray" tabindex="0">
-          <ReceiptPaper receipt={Receipt(game.market)} title={receipt_title()}/>
-        </div>
-      }
+      if game.phase == :closed { <Tray/> }
       if game.phase == :paused {
         <div class="paused">
           <button class="primary" autofocus on.click={game.resume()}>"Resume"</button>
@@ -114,6 +111,21 @@ view Page() {
     <dialog.ConfirmDialog/>
     <tooltips.Tooltips/>
   </main>
+}
+
+view Tray() {
+  // Each paper has a tray of its own, so that it opens at its top.
+  <div class="tray" tabindex="0" key={game.is_going_over}>
+    if game.is_going_over {
+      <ReviewPaper
+        walk={game.market}
+        par={game.day.par}
+        title="Your turning points on day {game.day.number}"
+      />
+    } else {
+      <ReceiptPaper receipt={Receipt(game.market)} title={receipt_title()}/>
+    }
+  </div>
 }
 
 view Header() {

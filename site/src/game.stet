@@ -25,6 +25,9 @@ pub var pace = @last_pace.value
 // This is true while the old hand walks in the player's place.
 pub var is_watching = false
 
+// This is true while the turning points show in the receipt's place.
+pub var is_going_over = false
+
 // The walk is always through the news of the day that's named, and its result is shown only at the
 // bell.
 tested claim @walk.market.news == @day.news
@@ -87,7 +90,10 @@ fn set_out(phase: Phase, is_watching: Bool = false) {
   @walk = Stroll(@day.news)
   @phase = phase
   @is_watching = is_watching
+  @is_going_over = false
 }
+
+pub fn turn_receipt_over() { @is_going_over = not @is_going_over }
 
 pub fn trade(shown: Exchange) {
   if @can_trade { press(shown) }

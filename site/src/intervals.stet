@@ -4,6 +4,7 @@ import ./coins { Purse, opening_purse }
 import ./days { Day }
 import ./game
 import ./how_to_play { HowToPlay }
+import ./receipt_paper { turn_over }
 
 pub view Welcome() {
   <HowToPlay/>
@@ -43,11 +44,18 @@ pub view Outcome() {
     if has_won and game.day.next() is some(next) {
       <button class="primary" on.click={game.open_day(next)}>"On to day {next}"</button>
     }
+    if not game.is_watching { <GoOver label="Go over my walk"/> }
     <button class.primary={not has_won} on.click={game.start()}>
       if game.is_watching { "Play this day" } else { "Try this day again" }
     </button>
     <button on.click={game.watch()}>"Watch the old hand"</button>
   </fieldset>
+}
+
+view GoOver(label: Str) {
+  <button on.click={turn_over()}>
+    if game.is_going_over { "Show the receipt" } else { {label} }
+  </button>
 }
 
 fn verdict(purse: Purse, par: Int) -> Text {

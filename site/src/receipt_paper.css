@@ -1,4 +1,4 @@
-.receipt {
+.paper {
   --ink: #33291f;
   --tone: #6d6152;
   container-type: inline-size;
@@ -19,7 +19,7 @@
 .lost { --tone: #b5321f }
 .side-loop:not(.gained, .lost) { --tone: #6d6152 }
 
-h2 { margin-bottom: .5rem; font: italic 700 1.6rem var(--font-heading); text-align: center }
+h2 { margin-bottom: .5rem; outline: none; scroll-margin-top: 4rem; font: italic 700 1.6rem var(--font-heading); text-align: center }
 .balance { display: flex; justify-content: space-between; padding: .7rem 0; font: 1.15rem var(--font-heading) }
 .balance:last-child { padding-bottom: 0; border-top: 4px double var(--ink); font-size: 1.4rem }
 .nothing { padding: 2rem 0; border-top: 1px dashed #a8997f; color: var(--tone); text-align: center }

@@ -1,6 +1,7 @@
 // The receipt. It has every trade's sum, so that the final purse can be checked by hand.
 import ./coin_art { CoinIcon }
 import ./coins { Purse, opening_purse }
+import ./game
 import ./loop_art { LoopArt }
 import ./market { Trade, visit_text }
 import ./receipt { Loop, Receipt }
@@ -8,8 +9,7 @@ import ./receipt { Loop, Receipt }
 pub view ReceiptPaper(receipt: Receipt, title: Str) {
   asides = receipt.side_loops()
 
-  <article class="receipt" aria-label="Receipt">
-    <h2>{title}</h2>
+  <Paper title={title} class="receipt" aria-label="Receipt">
     <Balance label="Opening purse" purse={opening_purse}/>
     if receipt.trades.is_empty() {
       <p class="nothing">"No trades were made, so there are no loops to draw."</p>
@@ -32,10 +32,25 @@ pub view ReceiptPaper(receipt: Receipt, title: Str) {
       </section>
     }
     <Balance label="Final purse" purse={receipt.total}/>
+  </Paper>
+}
+
+pub view Paper(title: Str, children: view(), ...article) {
+  <article class="paper light" ...>
+    <h2 id="paper-title" tabindex="-1">{title}</h2>
+    children()
   </article>
 }
 
-view Balance(label: Str, purse: Purse) {
+// Shows the turning points in the receipt's place, or the receipt in theirs. On a phone the paper is
+// below the choices, so it has to be brought into view.
+pub fn turn_over() {
+  game.turn_receipt_over()
+  Window.focus("paper-title")
+  Window.scroll_to("paper-title")
+}
+
+pub view Balance(label: Str, purse: Purse) {
   <p class="balance">
     <span>{label}</span>
     <strong><CoinIcon currency={purse.currency}/>" {purse.text()}"</strong>
@@ -47,19 +62,21 @@ view Stretch(trades: List<Trade>, from: Size, to: Size, asides: List<Loop>) {
   <Drawing trades={trades[from..to]} first={from}/>
   <div>
     <ol start={from + 1}>
-      for trade in trades[from..to] {
-        <li>
-          <span class="changer">{visit_text(trade.stop)}</span>
-          <span class="sum">{trade.exchange.sum_text()}</span>
-          <span class="got">
-            <CoinIcon currency={trade.exchange.received.currency}/>
-            {trade.exchange.received.text()}
-          </span>
-        </li>
-      }
+      for trade in trades[from..to] { <TradeLine trade={trade}/> }
     </ol>
     for aside in asides if from <= aside.first < to { <SideLoop trades={trades} aside={aside}/> }
   </div>
+}
+
+pub view TradeLine(trade: Trade) {
+  <li>
+    <span class="changer">{visit_text(trade.stop)}</span>
+    <span class="sum">{trade.exchange.sum_text()}</span>
+    <span class="got">
+      <CoinIcon currency={trade.exchange.received.currency}/>
+      {trade.exchange.received.text()}
+    </span>
+  </li>
 }
 
 view SideLoop(trades: List<Trade>, aside: Loop) {

@@ -45,6 +45,18 @@ pub fn finish_day(tab: BrowserTab, presses: [Int]) {
   }
 }
 
+// Opens the receipt of a finished walk at Browse, which is kept in the form that's been saved since
+// before there were turning points.
+pub fn at_receipt(day: Int, presses: [Int], browser: Str = "tab") -> BrowserTab {
+  tab = open_quietly(browser: browser)
+  stops = presses.map(stop => "{stop}").join(",")
+  progress = "\{\"traded_at\":[{stops}],\"stop\":40,\"is_alongside\":false}"
+  tab.store(:local, "walk/{day}", "\{\"progress\":{progress},\"pace\":\"browse\"}")
+  tab.visit("/?day={day}")
+  wait(1.5s)
+  tab
+}
+
 // The width and height that a browser leaves for the page.
 const windows: List<(Int, Int)> = [
   // Phones, upright and then on their sides.
