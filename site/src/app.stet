@@ -6,12 +6,13 @@ import ./ahead { Ahead }
 import ./focus
 import ./game
 import ./help_dialog { HelpDialog }
-import ./intervals { Outcome, Welcome }
+import ./intervals { Outcome, PracticeOutcome, Welcome }
 import ./kept
 import ./keys
 import ./ledger_dialog { LedgerDialog }
 import ./news_list { NewsList }
 import ./offer_card { OfferCard }
+import ./practice_buttons { BackToMyWalk }
 import ./purse_card { PurseCard }
 import ./receipt { Receipt }
 import ./receipt_paper { ReceiptPaper }
@@ -75,23 +76,35 @@ action ask_to_start_over() {
 }
 
 view Page() {
-  <main class="dark phase-{game.phase.name}" on.keydown={hear_key(event)}>
+  <main class="dark phase-{game.phase.name}" class.practice={game.practice is not none} on.keydown={hear_key(event)}>
     <Header/>
     <div class="stage">
       <Square/>
-      if game.phase == :closed { <Tray/> }
+      if game.phase == :closed {
+        <Tray/>
+      } else if game.practice is not none {
+        <p class="practice-mark" role="status">"Practice"</p>
+      }
       if game.phase == :paused {
         <div class="paused">
           <button class="primary" autofocus on.click={game.resume()}>"Resume"</button>
-          <button on.click={ask_to_start_over()}>"Start over"</button>
+          if game.practice is none {
+            <button on.click={ask_to_start_over()}>"Start over"</button>
+          } else {
+            <BackToMyWalk/>
+          }
         </div>
       }
     </div>
     <div class="panel">
       match game.phase {
         :welcome => <Welcome/>
-        // One receipt can lead straight to another, whose choices have to wait afresh.
-        :closed => <Outcome key={receipt_title()}/>
+        // One receipt can lead straight to another, whose outcome has to take the focus afresh.
+        :closed => if game.practice is some(practice) {
+          <PracticeOutcome key={game.day.number} real_purse={practice.real_purse}/>
+        } else {
+          <Outcome key={paper_title("receipt")}/>
+        }
         :walking | :paused => {
           <PurseCard market={game.market} day_number={game.day.number}/>
           <Ahead market={game.market}/>
@@ -114,16 +127,14 @@ view Page() {
 }
 
 view Tray() {
+  title = paper_title(if game.is_going_over { "turning points" } else { "receipt" })
+
   // Each paper has a tray of its own, so that it opens at its top.
-  <div class="tray" tabindex="0" key={game.is_going_over}>
+  <div class="tray" tabindex="0" key={title}>
     if game.is_going_over {
-      <ReviewPaper
-        walk={game.market}
-        par={game.day.par}
-        title="Your turning points on day {game.day.number}"
-      />
+      <ReviewPaper walk={game.market} par={game.day.par} title={title}/>
     } else {
-      <ReceiptPaper receipt={Receipt(game.market)} title={receipt_title()}/>
+      <ReceiptPaper receipt={Receipt(game.market)} title={title}/>
     }
   </div>
 }
@@ -148,8 +159,9 @@ view Tool(label: Str, icon: icons.Drawing, ...button) {
   <button class="ghost icon" aria-label={label} data-tip={label} ...><Icon name={icon}/></button>
 }
 
-fn receipt_title() -> Text {
-  "{if game.is_watching { "The old hand's" } else { "Your" }} receipt for day {game.day.number}"
+fn paper_title(contents: Str) -> Text {
+  whose = if game.is_watching { "The old hand's" } else if game.practice is none { "Your" } else { "Practice" }
+  "{whose} {contents} for day {game.day.number}"
 }
 
 view Paces() {

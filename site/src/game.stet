@@ -1,16 +1,23 @@
 // What the page knows, and everything that changes it.
 import router
 import storage
-import ./coins { Exchange }
+import ./coins { Exchange, Purse }
 import ./days { Day, DayNumber }
 import ./kept
 import ./ledger { Ledger }
+import ./market { Stop }
 import ./old_hand
 import ./receipt { Receipt }
 import ./sound
 import ./stroll { Pace, Stroll, counter, longest_frame }
 
 pub type Phase = welcome | walking | paused | closed
+
+// A practice has a pace of its own, and `real_purse` is how the player's real walk ended.
+pub data Practice { real_purse: Purse, pace: Pace }
+
+// The walk that's showing is the player's real one, the old hand's, or a practice.
+type Mode = real | watching | practicing(Practice)
 
 pub live ledger = storage.slot("ledger", Ledger {})
 live last_pace = storage.slot("pace", Pace.stroll, shows_notice: false)
@@ -20,10 +27,14 @@ pub var walk = Stroll(@day.news)
 pub var phase = Phase.welcome
 
 // This is the tab's own, so a choice in another tab can't put a clock on this walk.
-pub var pace = @last_pace.value
+var real_pace = @last_pace.value
+pub live pace = @practice?.pace else @real_pace
 
-// This is true while the old hand walks in the player's place.
-pub var is_watching = false
+var mode = Mode.real
+pub live is_watching = @mode is :watching
+pub live practice: Practice? = if @mode is :practicing(it) { it } else { none }
+
+fn is_real() -> Bool { @mode is :real }
 
 // This is true while the turning points show in the receipt's place.
 pub var is_going_over = false
@@ -56,7 +67,7 @@ fn show_day() {
   (left, its_pace) = kept.find(@day) else return
   @walk = left
   set_pace(its_pace)
-  @phase = if @walk.market.is_closed() { :closed } else { :paused }
+  if @walk.market.is_closed() { show_receipt() } else { @phase = :paused }
 }
 
 pub fn start() {
@@ -79,17 +90,28 @@ pub fn start_over() {
 
 // This follows each move. A tab that's merely left open can't overwrite one that's being played.
 fn keep_walk() {
-  if @is_watching { return }
+  if not is_real() { return }
   kept.keep(@day.number, @walk, @pace)
   kept.mark_last_walked(@day.number)
 }
 
-pub fn watch() { set_out(:walking, is_watching: true) }
+pub fn watch() { set_out(:walking, mode: :watching) }
 
-fn set_out(phase: Phase, is_watching: Bool = false) {
+// Goes back to this stall of the walk whose receipt is showing, which may itself be a practice.
+pub fn practice_from(stop: Stop) {
+  real_purse = @practice?.real_purse else @walk.market.purse
+  @walk = @walk.rewound(stop)
+  @phase = :paused
+  @mode = :practicing(Practice { real_purse, pace: :browse })
+  @is_going_over = false
+}
+
+pub fn back_to_my_walk() { show_day() }
+
+fn set_out(phase: Phase, mode: Mode = :real) {
   @walk = Stroll(@day.news)
   @phase = phase
-  @is_watching = is_watching
+  @mode = mode
   @is_going_over = false
 }
 
@@ -123,8 +145,13 @@ pub fn resume() {
 }
 
 pub fn choose_pace(chosen: Pace) {
+  if edit @mode is :practicing(it) {
+    it.pace = chosen
+    return
+  }
+
   set_pace(chosen)
-  if @is_watching { return }
+  if not is_real() { return }
 
   // This isn't a move, so it's kept only if the kept walk is still this one.
   (left, _) = kept.find(@day) else return
@@ -132,7 +159,7 @@ pub fn choose_pace(chosen: Pace) {
 }
 
 fn set_pace(chosen: Pace) {
-  @pace = chosen
+  @real_pace = chosen
   if @last_pace.value != chosen { @last_pace.set(chosen) }
 }
 
@@ -159,10 +186,25 @@ fn walk_to_the_bell() {
 
 fn ring_bell() {
   (played, purse) = (@day, @walk.market.purse)
-  if not @is_watching { @ledger.change(it => it.record(played, purse)) }
-  @phase = :closed
+  if is_real() { @ledger.change(it => it.record(played, purse)) }
+  show_receipt()
   sound.closing_bell()
 }
+
+fn show_receipt() {
+  @phase = :closed
+  let_late_clicks_pass()
+}
+
+// The choices at the bell appear where Trade and Walk on were, so a click that was meant for the
+// last stall would set one off. Like the open ground before a stall, this moment catches it.
+action let_late_clicks_pass() {
+  restart if running
+
+  await sleep(1s)
+}
+
+pub live is_too_soon = let_late_clicks_pass.running
 
 fn step(seconds: F64) {
   if @is_watching and @walk.stride >= counter and old_hand.choice(@walk.market) is some(offer) {

@@ -4,6 +4,7 @@ import ./coins { Purse, opening_purse }
 import ./days { Day }
 import ./game
 import ./how_to_play { HowToPlay }
+import ./practice_buttons { BackToMyWalk }
 import ./receipt_paper { turn_over }
 
 pub view Welcome() {
@@ -16,15 +17,6 @@ pub view Welcome() {
 }
 
 pub view Outcome() {
-  // The choices appear where Trade and Walk on were, so a click that was meant for the last stall
-  // would throw the receipt away. Like the open ground before a stall, this moment catches it.
-  var is_too_soon = true
-
-  task let_late_clicks_pass {
-    await sleep(1s)
-    @is_too_soon = false
-  }
-
   purse = game.market.purse
 
   // The focus comes here and not to a button, which a last press of Space would set off.
@@ -39,7 +31,7 @@ pub view Outcome() {
     }
   </section>
   <Goals day={game.day}/>
-  <fieldset class="choices" aria-label="What next" disabled={@is_too_soon}>
+  <fieldset class="choices" aria-label="What next" disabled={game.is_too_soon}>
     has_won = not game.is_watching and game.day.stars(purse) > 0
     if has_won and game.day.next() is some(next) {
       <button class="primary" on.click={game.open_day(next)}>"On to day {next}"</button>
@@ -49,6 +41,22 @@ pub view Outcome() {
       if game.is_watching { "Play this day" } else { "Try this day again" }
     </button>
     <button on.click={game.watch()}>"Watch the old hand"</button>
+  </fieldset>
+}
+
+// A practice earns no stars, and stands beside the real walk's result.
+pub view PracticeOutcome(real_purse: Purse) {
+  <section class="outcome" tabindex="-1" autofocus aria-label="The closing bell">
+    <h2>"End of the practice"</h2>
+    <dl class="results">
+      <div><dt>"This practice"</dt><dd>{game.market.purse.text()}</dd></div>
+      <div><dt>"Your real walk"</dt><dd>{real_purse.text()}</dd></div>
+    </dl>
+    <p>"The old hand makes {game.day.par}. A practice doesn't go in your ledger."</p>
+  </section>
+  <fieldset class="choices" aria-label="What next" disabled={game.is_too_soon}>
+    <GoOver label="Go over this practice"/>
+    <BackToMyWalk class="primary"/>
   </fieldset>
 }
 

@@ -19,7 +19,7 @@
 .lost { --tone: #b5321f }
 .side-loop:not(.gained, .lost) { --tone: #6d6152 }
 
-h2 { margin-bottom: .5rem; outline: none; scroll-margin-top: 4rem; font: italic 700 1.6rem var(--font-heading); text-align: center }
+h2 { margin-bottom: .5rem; outline: none; scroll-margin-top: 7rem; font: italic 700 1.6rem var(--font-heading); text-align: center }
 .balance { display: flex; justify-content: space-between; padding: .7rem 0; font: 1.15rem var(--font-heading) }
 .balance:last-child { padding-bottom: 0; border-top: 4px double var(--ink); font-size: 1.4rem }
 .nothing { padding: 2rem 0; border-top: 1px dashed #a8997f; color: var(--tone); text-align: center }
@@ -31,10 +31,11 @@ svg { overflow: visible }
 
 ol { padding-left: 1.7rem; font-size: .925rem; font-variant-numeric: tabular-nums }
 li { margin: .2rem 0 }
+li:has(> :global(button)) { margin-bottom: .75rem }
 li::marker { color: var(--tone); font-weight: 700 }
 
 /* The torn edge would cut off a line that's too long, so a line wraps between its parts. */
-li span { display: inline-block; white-space: nowrap }
+.trade-line span { display: inline-block; white-space: nowrap }
 .changer { min-width: max(24%, 6em); font-style: italic }
 .sum { min-width: max(42%, 9.6em) }
 .got { font-weight: 600 }

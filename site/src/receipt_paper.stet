@@ -4,6 +4,7 @@ import ./coins { Purse, opening_purse }
 import ./game
 import ./loop_art { LoopArt }
 import ./market { Trade, visit_text }
+import ./practice_buttons { PracticeFrom }
 import ./receipt { Loop, Receipt }
 
 pub view ReceiptPaper(receipt: Receipt, title: Str) {
@@ -42,8 +43,8 @@ pub view Paper(title: Str, children: view(), ...article) {
   </article>
 }
 
-// Shows the turning points in the receipt's place, or the receipt in theirs. On a phone the paper is
-// below the choices, so it has to be brought into view.
+// Shows the turning points in the receipt's place, or the receipt in theirs. On a phone the paper
+// is below the choices, so it has to be brought into view.
 pub fn turn_over() {
   game.turn_receipt_over()
   Window.focus("paper-title")
@@ -62,21 +63,26 @@ view Stretch(trades: List<Trade>, from: Size, to: Size, asides: List<Loop>) {
   <Drawing trades={trades[from..to]} first={from}/>
   <div>
     <ol start={from + 1}>
-      for trade in trades[from..to] { <TradeLine trade={trade}/> }
+      for trade in trades[from..to] {
+        <li>
+          <TradeLine id="visit-{trade.stop}" trade={trade}/>
+          if not game.is_watching { <PracticeFrom stop={trade.stop}/> }
+        </li>
+      }
     </ol>
     for aside in asides if from <= aside.first < to { <SideLoop trades={trades} aside={aside}/> }
   </div>
 }
 
-pub view TradeLine(trade: Trade) {
-  <li>
+pub view TradeLine(trade: Trade, ...div) {
+  <div class="trade-line" ...>
     <span class="changer">{visit_text(trade.stop)}</span>
     <span class="sum">{trade.exchange.sum_text()}</span>
     <span class="got">
       <CoinIcon currency={trade.exchange.received.currency}/>
       {trade.exchange.received.text()}
     </span>
-  </li>
+  </div>
 }
 
 view SideLoop(trades: List<Trade>, aside: Loop) {

@@ -120,6 +120,6 @@ test "in any window, every figure of a long receipt is on the paper and clear of
   tab = browse()
   finish_day(tab, [4, 14, 15, 16, 17, 21, 25, 30, 31, 32, 33, 36])
   expect tab.count(css(".sum")) == 12 and tab.count(css(".side-loop")) == 2
-  parts = ["html", ".tray", ".receipt", ".receipt li", ".receipt li > span", ".side-loop"]
+  parts = ["html", ".tray", ".receipt", ".receipt li", ".trade-line > span", ".side-loop"]
   expect windows_where(tab, _ => parts.any(part => tab.overflows_horizontally(css(part)))) == []
 }

@@ -18,5 +18,6 @@ dd { margin: 0; color: inherit }
 .outside { font-size: .8rem }
 p.outside { text-align: right }
 ul { padding: 0; list-style: none; font-size: .85rem; font-variant-numeric: tabular-nums }
+li { margin: .2rem 0 }
 
 .back { display: flex; margin: 1.25rem auto 0 }

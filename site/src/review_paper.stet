@@ -1,6 +1,7 @@
 // A walk's turning points, on the receipt's paper. They lead from par to the walk's result.
 import ./coins { Purse, decimal }
 import ./market { Market, stall_at, visit_text }
+import ./practice_buttons { PracticeFrom }
 import ./receipt_paper { Balance, Paper, TradeLine, turn_over }
 import ./turning_points { TurningPoint, costliest, turning_points }
 
@@ -36,7 +37,7 @@ view Point(point: TurningPoint, is_marked: Bool) {
     class.marked={is_marked}
   >
     <h3>
-      <span class="visit">{visit_text(point.stop)}</span>
+      <span class="visit" id="visit-{point.stop}">{visit_text(point.stop)}</span>
       if is_marked { <mark>"Greatest cost"</mark> }
       <strong>{difference_words(point.gain())}</strong>
     </h3>
@@ -52,9 +53,10 @@ view Point(point: TurningPoint, is_marked: Bool) {
         "The old hand would have {if point.was_taken { "waited, and " } else { "" }}traded at:"
       </p>
       <ul>
-        for trade in point.route { <TradeLine trade={trade}/> }
+        for trade in point.route { <li><TradeLine trade={trade}/></li> }
       </ul>
     }
+    <div><PracticeFrom stop={point.stop}/></div>
   </section>
 }
 

@@ -57,6 +57,11 @@ pub fn at_receipt(day: Int, presses: [Int], browser: Str = "tab") -> BrowserTab 
   tab
 }
 
+// Presses Practice from here for this stop, on the receipt or among the turning points.
+pub fn practice_from(tab: BrowserTab, stop: Int) {
+  tab.click(css("button[aria-describedby=visit-{stop}]"))
+}
+
 // The width and height that a browser leaves for the page.
 const windows: List<(Int, Int)> = [
   // Phones, upright and then on their sides.

@@ -1,0 +1,24 @@
+// The ways into a practice and out of it.
+import ./game
+import ./market { Stop }
+
+// A paper has many of these, and the element with the id `visit-{stop}` tells them apart.
+pub view PracticeFrom(stop: Stop) {
+  <button
+    class="practice-from small"
+    aria-describedby="visit-{stop}"
+    disabled={game.is_too_soon}
+    on.click={
+      game.practice_from(stop)
+
+      // On a phone, the paper may have been scrolled far down.
+      Window.scroll("html", 0, 0)
+    }
+  >
+    "Practice from here"
+  </button>
+}
+
+pub view BackToMyWalk(...button) {
+  <button on.click={game.back_to_my_walk()} ...>"Back to my walk"</button>
+}
