@@ -12,7 +12,7 @@ h1 { margin-right: auto; font-size: 1.25rem; font-style: italic }
 .stage { grid-area: stage; position: relative; min-height: 0 }
 .tray { position: absolute; inset: 0; display: flex; padding: 1.5rem; overflow-y: auto; background: #10202599 }
 .paused { position: absolute; top: 57%; left: 50%; display: grid; gap: .5rem; width: 11rem; padding: .75rem; translate: -50% -50%; border-radius: 14px; background: var(--night); box-shadow: 0 6px 30px #0008 }
-.practice-mark { position: absolute; bottom: .3rem; left: .5rem; padding: .1rem .8rem; border-radius: 1rem; background: #f4f1e6; color: var(--night); font-weight: 700; letter-spacing: .08em; text-transform: uppercase }
+.practice-mark { position: absolute; top: 1rem; left: 1rem; padding: .1em .8em; border-radius: 1rem; background: #f4f1e6; color: var(--night); font-size: 1.25rem; font-weight: 700; letter-spacing: .08em; text-transform: uppercase }
 
 /* A practice is on blue slate, so that it's never taken for the real walk. */
 .practice { --night: #1c2240; --slate: #2b3358 }
@@ -21,6 +21,11 @@ h1 { margin-right: auto; font-size: 1.25rem; font-style: italic }
 .unsaved { color: var(--loss); font-size: .85rem }
 .segmented { align-self: start; flex: none }
 .pace-hint { margin: auto 0 -.6rem; color: var(--faint-chalk); font-size: .8rem }
+
+/* In these windows a warning goes over the harbor, so the mark moves out of its way. */
+@media (max-width: 1000px) and (orientation: portrait), (max-width: 600px), (max-height: 540px) {
+  .practice-mark { inset: auto auto .2rem .3rem; font-size: .75rem }
+}
 
 @media (max-height: 540px) {
   header { padding-block: .1rem }

@@ -5,6 +5,9 @@
 .terms { display: flex; flex-direction: column; gap: .2rem; height: 6.9rem }
 h2 { font-size: 1.1rem; font-style: italic; color: var(--faint-chalk) }
 .open h2 { color: #f7d774 }
+.heading { display: flex; align-items: center; justify-content: space-between; white-space: nowrap }
+.advice { padding: 0 .4rem; border-radius: 1rem; background: #ffffff22; font-size: .85rem }
+.would-trade { background: var(--gain); color: #0d2a18 }
 .swap { display: flex; align-items: center; justify-content: space-between; font-size: 1.1rem; font-weight: 700; white-space: nowrap }
 .amount { display: inline-flex; align-items: center; gap: .3em }
 .arrow { color: var(--faint-chalk) }
@@ -29,6 +32,7 @@ kbd { padding: 0 .35em; border: 1px solid; background: none; color: inherit; fon
   .offer { padding: .4rem .6rem .6rem }
   .terms { gap: 0; height: 6rem }
   .swap { font-size: 1rem }
+  .advice { font-size: .75rem }
 
   /* Under the buttons it could be off the screen, so it goes over the harbor. */
   .caution { position: fixed; top: 2.2rem; left: .5rem; max-width: calc(100vw - 1rem) }

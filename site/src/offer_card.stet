@@ -3,6 +3,7 @@ import ./coin_art { CoinIcon }
 import ./coins { Exchange, Purse, decimal, signed }
 import ./game
 import ./market { Market, closing_stop, stall_at }
+import ./old_hand
 import ./outlook
 import ./stroll { open_ground }
 
@@ -17,9 +18,12 @@ pub view OfferCard() {
   <section class="offer" class.open={game.can_trade} aria-label="The offer">
     <div class="terms" aria-live={if game.pace == :browse { "polite" } else { "off" }}>
       if @market.offer() is some(offer) {
-        <h2>
-          if game.is_alongside { "{@changer} offers" } else { "Coming up: {@changer}" }
-        </h2>
+        <div class="heading">
+          <h2>
+            if game.is_alongside { "{@changer} offers" } else { "Coming up: {@changer}" }
+          </h2>
+          if game.practice is not none and game.is_alongside { <Advice market={@market}/> }
+        </div>
         <Swap exchange={offer}/>
         <Edge market={@market}/>
       } else if @market.has_traded_here() and @market.trades.last() is some(trade) {
@@ -65,6 +69,17 @@ view TradeButton(offer: Exchange?) {
     "Trade"
     <kbd aria-hidden="true">"Space"</kbd>
   </button>
+}
+
+view Advice(market: Market) {
+  would_trade = old_hand.choice(market) is not none
+
+  <p class="advice" class.would-trade={would_trade}>
+    "The old hand would "
+    <strong>
+      if would_trade { "trade" } else { "pass" }
+    </strong>
+  </p>
 }
 
 view Swap(exchange: Exchange) {

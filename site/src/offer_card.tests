@@ -1,5 +1,7 @@
 import test_tabs { css, wait }
-import ./tabs { browse, is_in_view, open_quietly, text_of, walk_on, windows_where }
+import ./tabs {
+  at_receipt, browse, is_in_view, open_quietly, practice_from, text_of, walk_on, windows_where,
+}
 
 with test_tabs
 
@@ -150,4 +152,44 @@ test "in any window, the purse, the offer, its buttons and a warning show withou
   parts = ".purse, .swap, .rounding, .buttons, .caution"
   expect tab.count(css(parts)) == 5
   expect windows_where(tab, window => not is_in_view(tab, parts, window)) == []
+}
+
+test "only a practice gives the old hand's advice, and only alongside an offer" {
+  real = browse(browser: "another")
+  walk_on(real, 4)
+  expect text_of(real, ".terms h2, .advice") == "Nell offers"
+
+  tab = at_receipt(1, [4, 13, 19])
+  practice_from(tab, 13)
+  tab.click("Resume")
+  expect text_of(tab, ".terms h2, .advice") == "Tobit offers | The old hand would pass"
+  tab.click("Walk on")
+  var cards = List<Text>()
+  for _ in 0..15 {
+    wait(100ms)
+    card = text_of(tab, ".terms h2, .advice")
+    if cards.last() != card { cards.push(card) }
+  }
+
+  expect cards[1..] == ["Coming up: Nell", "Nell offers | The old hand would trade"]
+  tab.click("Trade")
+  expect text_of(tab, ".terms h2, .advice") == "Traded with Nell"
+}
+
+test "in any window, a practice opens with its mark, its advice and its buttons in view" {
+  set_time_limit(5m)
+  tab = at_receipt(1, [4, 14, 15, 16, 17, 21, 25, 34, 36])
+  parts = ".practice-mark, .paused, .purse, .advice, .swap, .rounding, .buttons, .caution"
+  wrong = windows_where(tab, window => {
+    practice_from(tab, 36)
+    is_right = tab.count(css(parts)) == 8
+      and is_in_view(tab, parts, window)
+      and not tab.overflows_horizontally(css(".terms"))
+    wait(1s)
+    tab.click("Back to my walk")
+    wait(1.5s)
+    not is_right
+  })
+
+  expect wrong == []
 }

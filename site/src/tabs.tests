@@ -62,6 +62,16 @@ pub fn practice_from(tab: BrowserTab, stop: Int) {
   tab.click(css("button[aria-describedby=visit-{stop}]"))
 }
 
+// Walks a practice on to its bell, and trades wherever the old hand would.
+pub fn follow_advice(tab: BrowserTab) {
+  while tab.count(css(".receipt")) == 0 {
+    if text_of(tab, ".advice") == "The old hand would trade" { tab.click("Trade") }
+    walk_on(tab, 1)
+  }
+
+  wait(1s)
+}
+
 // The width and height that a browser leaves for the page.
 const windows: List<(Int, Int)> = [
   // Phones, upright and then on their sides.
