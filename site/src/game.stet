@@ -3,7 +3,7 @@ import router
 import storage
 import ./coins { Exchange, Purse }
 import ./days { Day, DayNumber }
-import ./kept
+import ./kept { Left, Origin }
 import ./ledger { Ledger }
 import ./market { Stop }
 import ./old_hand
@@ -14,7 +14,7 @@ import ./stroll { Pace, Stroll, counter, longest_frame }
 pub type Phase = welcome | walking | paused | closed
 
 // A practice has a pace of its own, and `real_purse` is how the player's real walk ended.
-pub data Practice { real_purse: Purse, pace: Pace }
+pub data Practice { origin: Origin, real_purse: Purse, pace: Pace }
 
 // The walk that's showing is the player's real one, the old hand's, or a practice.
 type Mode = real | watching | practicing(Practice)
@@ -29,6 +29,9 @@ pub var phase = Phase.welcome
 // This is the tab's own, so a choice in another tab can't put a clock on this walk.
 var real_pace = @last_pace.value
 pub live pace = @practice?.pace else @real_pace
+
+// This is when the real walk set out, by which a practice knows it again.
+var began = 0
 
 var mode = Mode.real
 pub live is_watching = @mode is :watching
@@ -64,14 +67,20 @@ pub fn open_day(number: DayNumber) {
 fn show_day() {
   set_out(:welcome)
   if day_in_address() != @day.number { router.replace("?day={@day.number}") }
-  (left, its_pace) = kept.find(@day) else return
-  @walk = left
-  set_pace(its_pace)
+  real = kept.find(@day) else return
+  @walk = real.walk
+  @began = real.began
+  set_pace(real.pace)
+  if kept.find_practice(@day, real) is some((practiced, its_pace)) {
+    enter_practice(practiced, its_pace)
+  }
+
   if @walk.market.is_closed() { show_receipt() } else { @phase = :paused }
 }
 
 pub fn start() {
   set_out(:walking)
+  @began = Clock.now().ms()
   keep_walk()
 }
 
@@ -79,34 +88,46 @@ pub fn start() {
 pub fn has_trades_to_lose() -> Bool {
   if @is_watching { return false }
   not @walk.market.trades.is_empty()
-    or (kept.find(@day) is some((left, _)) and not left.market.trades.is_empty())
+    or (kept.find(@day) is some(left) and not left.walk.market.trades.is_empty())
 }
 
 // Starting over from the old hand's walk only stops the watching.
 pub fn start_over() {
-  if not @is_watching { kept.forget(@day.number) }
+  if is_real() { kept.forget(@day.number) }
   show_day()
 }
 
 // This follows each move. A tab that's merely left open can't overwrite one that's being played.
 fn keep_walk() {
-  if not is_real() { return }
-  kept.keep(@day.number, @walk, @pace)
-  kept.mark_last_walked(@day.number)
+  if is_real() { kept.keep(@day.number, real_walk()) }
+  if @practice is some(it) { kept.keep_practice(@day, it.origin, @walk, it.pace) }
+  if not @is_watching { kept.mark_last_walked(@day.number) }
 }
+
+fn real_walk() -> Left { Left { walk: @walk, pace: @real_pace, began: @began } }
 
 pub fn watch() { set_out(:walking, mode: :watching) }
 
 // Goes back to this stall of the walk whose receipt is showing, which may itself be a practice.
 pub fn practice_from(stop: Stop) {
-  real_purse = @practice?.real_purse else @walk.market.purse
-  @walk = @walk.rewound(stop)
+  enter_practice(@walk.rewound(stop), :browse)
   @phase = :paused
-  @mode = :practicing(Practice { real_purse, pace: :browse })
   @is_going_over = false
+  keep_walk()
 }
 
-pub fn back_to_my_walk() { show_day() }
+// A practice of a practice still comes from the same real walk.
+fn enter_practice(practiced: Stroll, its_pace: Pace) {
+  origin = @practice?.origin else real_walk().origin()
+  real_purse = @practice?.real_purse else @walk.market.purse
+  @mode = :practicing(Practice { origin, real_purse, pace: its_pace })
+  @walk = practiced
+}
+
+pub fn back_to_my_walk() {
+  kept.forget_practice(@day.number)
+  show_day()
+}
 
 fn set_out(phase: Phase, mode: Mode = :real) {
   @walk = Stroll(@day.news)
@@ -145,17 +166,17 @@ pub fn resume() {
 }
 
 pub fn choose_pace(chosen: Pace) {
-  if edit @mode is :practicing(it) {
-    it.pace = chosen
-    return
+  if edit @mode is :practicing(it) { it.pace = chosen } else { set_pace(chosen) }
+
+  // This isn't a move, so it's kept only if the kept walk or practice is still this one.
+  real = kept.find(@day) else return
+  if is_real() and real.walk.progress() == @walk.progress() {
+    kept.keep(@day.number, Left { ..real, pace: chosen })
   }
 
-  set_pace(chosen)
-  if not is_real() { return }
-
-  // This isn't a move, so it's kept only if the kept walk is still this one.
-  (left, _) = kept.find(@day) else return
-  if left.progress() == @walk.progress() { kept.keep(@day.number, @walk, chosen) }
+  if @practice is some(it) and kept.find_practice(@day, real) is some((left, _)) {
+    if left.progress() == @walk.progress() { kept.keep_practice(@day, it.origin, @walk, chosen) }
+  }
 }
 
 fn set_pace(chosen: Pace) {

@@ -1,6 +1,6 @@
 import random
 import test_tabs { BrowserTab, css, role, wait }
-import ./tabs { browse, finish_day, open_quietly, text_of, walk_on }
+import ./tabs { browse, finish_day, go_to, open_quietly, pace_of, text_of, walk_on }
 
 with test_tabs
 
@@ -17,16 +17,8 @@ const paused_at_kofi = "Resume | Start over | 86 Embers | Day 1, lap 1 of 4 | 33
 
 fn standing(tab: BrowserTab) -> Text { text_of(tab, ".paused button, .purse, .clock span") }
 
-fn pace_of(tab: BrowserTab) -> Text { text_of(tab, "[aria-pressed=true]") }
-
 fn is_at_welcome(tab: BrowserTab, day: Int) -> Bool {
   tab.is_visible(role(:button, "Start")) and tab.has_text(css(".goals"), "on day {day}.")
-}
-
-fn go_to(tab: BrowserTab, day: Int) {
-  tab.click("Ledger")
-  tab.type(css("dialog input"), "{day}")
-  tab.click("Go")
 }
 
 test "after a reload, a walk goes on from where it was to the same receipt" {

@@ -1,13 +1,11 @@
 import test_tabs { BrowserTab, becomes_true, css, wait }
-import ./tabs { at_receipt, browse, finish_day, open_quietly, practice_from, text_of, walk_on }
+import ./tabs { at_receipt, browse, go_to, open_quietly, pace_of, practice_from, text_of, walk_on }
 
 with test_tabs
 
 fn standing(tab: BrowserTab) -> Text {
   text_of(tab, ".practice-mark, .paused button, .purse, .clock span:last-child")
 }
-
-fn pace_of(tab: BrowserTab) -> Text { text_of(tab, "[aria-pressed=true]") }
 
 fn trade_at_tobit_and_zeno(tab: BrowserTab) {
   tab.click("Trade")
@@ -82,11 +80,7 @@ test "a practice starts at Browse, and its pace affects no other walk or day" {
       tab.click("Pause")
       tab.click("Back to my walk")
     }
-    "ledger" => {
-      tab.click("Ledger")
-      tab.type(css("dialog input"), "3")
-      tab.click("Go")
-    }
+    "ledger" => go_to(tab, 3)
     else => tab.visit("/?day=3")
   }
 

@@ -35,6 +35,14 @@ pub fn tab_to(tab: BrowserTab, label: Str, key: Str = "tab") {
   panic("{key} never came to {label}")
 }
 
+pub fn go_to(tab: BrowserTab, day: Int) {
+  tab.click("Ledger")
+  tab.type(css("dialog input"), "{day}")
+  tab.click("Go")
+}
+
+pub fn pace_of(tab: BrowserTab) -> Text { text_of(tab, "[aria-pressed=true]") }
+
 pub fn text_of(tab: BrowserTab, selector: Str) -> Text { tab.texts(css(selector)).join(" | ") }
 
 // Walks from the first stall to the bell, and trades at these stops.

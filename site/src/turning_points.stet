@@ -2,7 +2,8 @@
 import ./coins { Exchange, Purse }
 import ./market { Market, Stop, Trade, closing_stop }
 import ./old_hand
-import ./replay { has_traded_at, moved_on, rewind }
+import ./replay { has_traded_at, moved_on, rewind, trade_stops }
+import ./stroll { Stroll }
 
 // An offer where the player chose otherwise than the old hand would have.
 pub data TurningPoint {
@@ -54,4 +55,14 @@ fn until_home(trades: [Trade]) -> List<Trade> {
 pub fn costliest(points: [TurningPoint]) -> Size? {
   least = try points.map(point => point.gain()).min()
   if least < 0 { points.find_where(point => point.gain() == least) } else { none }
+}
+
+// A practice begins at a turning point or a trade of a finished walk, and can go any way from
+// there.
+pub fn could_be_practice(practice: Stroll, real: Market) -> Bool {
+  if not real.is_closed() { return false }
+  starts = turning_points(real).map(point => point.stop) + trade_stops(real)
+  earliest = starts.min() else return false
+  (practice.market.stop, practice.is_alongside()) >= (earliest, true)
+    and practice.market.trades.all(trade => trade.stop >= earliest)
 }

@@ -1,6 +1,7 @@
 import ./days { Day, DayNumber }
 import ./helpers { played }
 import ./market { visit_text }
+import ./stroll { Progress, bring_back }
 
 fn points_of(day: DayNumber, presses: [Int]) -> List<TurningPoint> {
   turning_points(played(Day(day).news, presses))
@@ -63,6 +64,23 @@ test "the earliest of two equal costs is marked, and a gain or a 0 never is" {
   )
   expect costliest([gain, cost, level, cost]) == 1
   expect costliest([gain, level]) is none
+}
+
+test "a practice can't have begun before the first turning point or trade" {
+  news = Day(1).news
+  (traded_at, stop, is_alongside, is_possible) = each<(List<Stop>, Stop, Bool, Bool)>(
+    ([], 4, true, true),
+    ([5], 40, false, true),
+    ([], 4, false, false),
+    ([], 3, true, false),
+    ([0], 20, true, false),
+  )
+  practice = bring_back(news, Progress { traded_at, stop, is_alongside }) else panic("refused")
+
+  // Nell 1 is a trade of the first walk, and a turning point of the second.
+  expect could_be_practice(practice, played(news, [4, 14])) == is_possible
+  expect could_be_practice(practice, played(news, [])) == is_possible
+  expect not could_be_practice(practice, played(news, [4, 14], until: 39))
 }
 
 // The old hand's day from here, played as the ticket words it. It's told only of news that has

@@ -1,0 +1,172 @@
+import test_tabs { BrowserTab, css, wait }
+import ./tabs {
+  at_receipt, browse, finish_day, follow_advice, go_to, open_quietly, pace_of, practice_from,
+  text_of, walk_on,
+}
+
+with test_tabs
+
+const one_star = `{"entries":[{"day":1,"suns":111,"par":207,"stars":1}]}`
+const real_receipt = "Your receipt for day 1 | 100 Suns | 111 Suns"
+
+// Trades at Nell 1 and Nell 2 on day 1, and goes over that walk.
+fn going_over() -> BrowserTab {
+  tab = browse()
+  finish_day(tab, [4, 14])
+  tab.click("Go over my walk")
+  tab
+}
+
+fn receipt_of(tab: BrowserTab) -> Text { text_of(tab, ".receipt h2, .balance strong") }
+
+fn standing(tab: BrowserTab) -> Text {
+  text_of(tab, ".practice-mark, .paused button:first-child, .purse, .clock span:last-child")
+}
+
+test "a practice that beats the real walk comes back, and leaves that walk and the ledger alone" {
+  set_time_limit(120s)
+  tab = going_over()
+  real = tab.stored(:local, "walk/1")
+  practice_from(tab, 25)
+  expect standing(tab) == "Practice | Resume | 111 Suns | 15 stalls to the bell"
+  tab.click("Resume")
+  expect text_of(tab, ".terms h2, .advice, .amount, .rounding")
+    == "Idris offers | The old hand would trade | 111 Suns | 115 Gulls | 111 × 1.04 = 115.44, less 0.44 for rounding"
+  follow_advice(tab)
+  for _ in 0..2 {
+    expect receipt_of(tab) == "Practice receipt for day 1 | 100 Suns | 162 Suns"
+    expect tab.count(css(".sum")) == 10 and text_of(tab, ".results dd") == "162 Suns | 111 Suns"
+    tab.click("Go over this practice")
+    expect text_of(tab, ".visit") == "Idris, lap 2"
+    expect tab.stored(:local, "ledger") == one_star and tab.stored(:local, "walk/1") == real
+    tab.reload()
+    wait(1.5s)
+  }
+
+  tab.click("Back to my walk")
+  expect receipt_of(tab) == real_receipt and tab.count(css("dialog")) == 0
+  tab.reload()
+  expect receipt_of(tab) == real_receipt and tab.stored(:local, "ledger") == one_star
+}
+
+test "an address with no day opens an unfinished practice, unless that's damaged" {
+  set_time_limit(120s)
+  tab = going_over()
+  practice_from(tab, 15)
+  tab.click("Resume")
+  tab.click("Trade")
+  walk_on(tab, 1)
+  go_to(tab, 3)
+  tab.visit("/")
+  expect tab.address() == "/?day=1"
+  expect standing(tab) == "Practice | Resume | 135 Gulls | 24 stalls to the bell"
+  tab.click("Resume")
+  expect text_of(tab, ".terms h2, .advice, .amount")
+    == "Petra offers | The old hand would pass | 135 Gulls | 90 Embers"
+
+  // These can't be read, pay Petra in Suns, begin before Nell 1, and come from another walk.
+  text = tab.stored(:local, "practice/1") else panic("the practice wasn't kept")
+  for (whole, damage) in [
+    ("}", ""),
+    ("[4,14,15]", "[4,14,16]"),
+    ("[4,14,15]", "[0]"),
+    ("[4,14]", "[4,24]"),
+  ] {
+    tab.store(:local, "practice/1", text.replace(whole, damage))
+    tab.visit("/?day=1")
+    expect receipt_of(tab) == real_receipt
+    tab.visit("/")
+    expect tab.address() == "/?day=2"
+  }
+}
+
+test "a finished practice doesn't hold an address with no day" {
+  tab = at_receipt(5, [])
+  tab.click("Go over my walk")
+  tab.click(css(".marked .practice-from"))
+  tab.visit("/")
+  expect tab.address() == "/?day=5"
+  tab.click("Resume")
+  follow_advice(tab)
+  tab.visit("/")
+  expect tab.address() == "/?day=1"
+}
+
+test "a practice comes back at its own pace, which no other day gets" {
+  tab = at_receipt(1, [4, 14])
+  practice_from(tab, 4)
+  tab.click("Brisk")
+  tab.reload()
+  expect standing(tab) == "Practice | Resume | 100 Suns | 36 stalls to the bell"
+  expect pace_of(tab) == "Brisk"
+  tab.visit("/?day=3")
+  expect pace_of(tab) == "Browse"
+  tab.visit("/?day=1")
+  tab.click("Back to my walk")
+  expect pace_of(tab) == "Browse"
+}
+
+test "a practice plays on when another tab tries the day again, and doesn't come back" {
+  set_time_limit(120s)
+  first = going_over()
+  second = open_quietly(address: "/?day=1")
+  practice_from(first, 15)
+  wait(1.5s)
+  second.click("Try this day again")
+  wait(2s)
+  second.click("Trade")
+  first.click("Resume")
+  follow_advice(first)
+  expect text_of(first, ".results dd") == "207 Suns | 111 Suns"
+  if each(false, true) { first.click("Back to my walk") } else { first.reload() }
+  expect standing(first) == "Resume | 78 Moons | 40 stalls to the bell"
+  expect text_of(first, ".terms h2, .advice") == "Traded with Orla"
+  expect first.stored(:local, "ledger") == one_star
+}
+
+test "another try with the same trades is another walk, whose practice an older one can't replace" {
+  set_time_limit(120s)
+  first = at_receipt(1, [4, 14])
+  second = open_quietly(address: "/?day=1")
+  practice_from(first, 4)
+  first.click("Resume")
+  wait(1.5s)
+  second.click("Try this day again")
+  wait(2s)
+  finish_day(second, [4, 14])
+  walk_on(first, 1)
+  second.reload()
+  expect receipt_of(second) == real_receipt
+
+  wait(1.5s)
+  practice_from(second, 14)
+  walk_on(first, 1)
+  first.reload()
+  expect standing(first) == "Practice | Resume | 86 Embers | 26 stalls to the bell"
+}
+
+test "of two tabs' practices, the one that moved last is kept" {
+  first = at_receipt(1, [4, 14])
+  second = open_quietly(address: "/?day=1")
+  wait(1.5s)
+  practice_from(first, 4)
+  practice_from(second, 14)
+  first.click("Resume")
+  first.click("Trade")
+  second.click("Brisk")
+  second.reload()
+  expect standing(second) == "Practice | Resume | 86 Embers | 36 stalls to the bell"
+  expect pace_of(second) == "Browse"
+}
+
+test "a practice that can't be saved says so, and lasts until a reload" {
+  set_time_limit(120s)
+  tab = at_receipt(1, [4, 14])
+  tab.set_storage_full(true)
+  practice_from(tab, 14)
+  expect tab.count(css(".unsaved")) == 1
+  go_to(tab, 1)
+  expect standing(tab) == "Practice | Resume | 86 Embers | 26 stalls to the bell"
+  if each(false, true) { tab.click("Back to my walk") } else { tab.reload() }
+  expect receipt_of(tab) == real_receipt and tab.count(css(".unsaved")) == 0
+}
