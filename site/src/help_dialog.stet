@@ -14,6 +14,21 @@ pub view HelpDialog(on.close) {
         "round down to whole coins, and lower a rate once you've used it. Paying that cut to hold "
         "the right coin for a bargain up ahead is how the old hand does so well."
       </p>
+      <p>
+        "At the bell, "
+        <strong>"Go over my walk"</strong>
+        " lists your turning points: the offers where you chose otherwise than the old hand would "
+        "have. Each shows what the old hand would have finished with after its choice and after "
+        "yours, and the trades that it would have made. The difference is what you lost or gained."
+      </p>
+      <p>
+        <strong>"Practice from here"</strong>
+        ", on a turning point or a trade, puts you back at that stall just as you stood, and tells "
+        "you what the old hand would do at each offer. It never changes your real walk or your "
+        "ledger. "
+        <strong>"Back to my walk"</strong>
+        ", in a pause or at the bell, drops the practice."
+      </p>
       <shortcuts.Sheet commands={keys.commands}/>
       <button on.click={on.close()}>"Close"</button>
     </div>

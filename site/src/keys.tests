@@ -1,5 +1,5 @@
 import test_tabs { BrowserTab, css, open_tab, role, wait }
-import ./tabs { browse, open_quietly, tab_to, text_of, walk_on }
+import ./tabs { at_receipt, browse, open_quietly, tab_to, text_of, walk_on }
 
 with test_tabs
 
@@ -18,6 +18,34 @@ test "the game can be played from the keyboard alone" {
   expect tab.is_focused("Resume")
   tab.press("p")
   expect not tab.is_visible("Resume")
+}
+
+test "a walk can be gone over and practiced from the keyboard alone" {
+  set_time_limit(120s)
+  key = each("space", "enter")
+  tab = at_receipt(1, [4, 14])
+  tab_to(tab, "Go over my walk")
+  tab.press(key)
+  for _ in 0..3 { tab.press("tab") }
+  tab.press(key)
+  expect tab.is_focused("Resume")
+  tab.press(key)
+  expect text_of(tab, ".purse, .terms h2, .clock span:last-child")
+    == "111 Suns | 5 stalls to the bell | Idris offers"
+  for _ in 35..40 {
+    tab.press("space")
+    tab.press("right")
+    wait(1.5s)
+  }
+
+  // One more press, as if for the last stall, does nothing.
+  tab.press(key)
+  expect text_of(tab, ".results dd") == "122 Suns | 111 Suns"
+  wait(1s)
+  tab_to(tab, "Back to my walk")
+  tab.press(key)
+  expect text_of(tab, ".receipt h2") == "Your receipt for day 1"
+  expect tab.is_focused(css("section.outcome"))
 }
 
 test "a press that's too late for one stall doesn't trade at the next" {
@@ -45,6 +73,12 @@ test "help pauses the walk" {
   expect tab.count(css("dialog")) == 1
   tab.click("Close")
   expect tab.is_visible("Resume")
+}
+
+test "help explains turning points and practice" {
+  tab = open_quietly()
+  tab.press("?")
+  expect text_of(tab, "dialog p strong") == "Go over my walk | Practice from here | Back to my walk"
 }
 
 test "every button without words shows its name to the keyboard, and nothing needs a mouse to read" {
