@@ -61,7 +61,7 @@ pub view PracticeOutcome(real_purse: Purse) {
 }
 
 view GoOver(label: Str) {
-  <button on.click={turn_over()}>
+  <button class="go-over" on.click={turn_over()}>
     if game.is_going_over { "Show the receipt" } else { {label} }
   </button>
 }

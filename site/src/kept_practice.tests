@@ -1,3 +1,4 @@
+import random
 import test_tabs { BrowserTab, css, wait }
 import ./tabs {
   at_receipt, browse, finish_day, follow_advice, go_to, open_quietly, pace_of, practice_from,
@@ -169,4 +170,60 @@ test "a practice that can't be saved says so, and lasts until a reload" {
   expect standing(tab) == "Practice | Resume | 86 Embers | 26 stalls to the bell"
   if each(false, true) { tab.click("Back to my walk") } else { tab.reload() }
   expect receipt_of(tab) == real_receipt and tab.count(css(".unsaved")) == 0
+}
+
+type Errand = practice | play | play_to_the_bell | change_pace | go_over | go_back | leave | reload
+
+// All that the page shows of a walk or a practice.
+fn picture(tab: BrowserTab) -> Text {
+  text_of(tab, ".stall, .purse, .clock, .terms, .news, .outcome, [aria-pressed=true]")
+}
+
+test "whatever is practiced, reloaded or opened, the real walk and the ledger stay as they were" {
+  set_time_limit(5m)
+  var rng = random.new(each(1..=3))
+  tab = going_over()
+  real = picture(tab)
+  saved = ["walk/1", "ledger", "pace"].map(key => tab.stored(:local, key))
+  for _ in 0..40 {
+    wait(1.5s)
+    (before, is_paused) = (picture(tab), tab.is_visible("Resume"))
+    is_practice = tab.count(css(".practice")) == 1
+    match Errand.all[rng.below(Errand.all.size)] {
+      :practice => {
+        if is_paused { continue }
+        offered = List.filled_by(40, stop => stop).filter(stop => tab.count(css("#visit-{stop}")) == 1)
+        if not offered.is_empty() { practice_from(tab, offered[rng.below(offered.size)]) }
+      }
+      :play => if is_paused {
+        tab.click("Resume")
+        for _ in 0..rng.below(8) {
+          tab.press(if rng.below(2) == 0 { "space" } else { "right" })
+          wait(1.5s)
+        }
+
+        tab.press("p")
+      }
+      :play_to_the_bell => if is_paused {
+        tab.click("Browse")
+        tab.click("Resume")
+        follow_advice(tab)
+      }
+      :change_pace => if is_practice { tab.click(["Browse", "Stroll", "Brisk"][rng.below(3)]) }
+      :go_over => if not is_paused { tab.click(css(".go-over")) }
+      :go_back => if is_practice { tab.click("Back to my walk") }
+      :leave => {
+        tab.visit("/?day=2")
+        tab.visit("/?day=1")
+        expect picture(tab) == before
+      }
+      :reload => {
+        tab.reload()
+        expect picture(tab) == before
+      }
+    }
+
+    expect ["walk/1", "ledger", "pace"].map(key => tab.stored(:local, key)) == saved
+    expect tab.count(css(".practice")) == 1 or picture(tab) == real
+  }
 }
