@@ -9,6 +9,7 @@ import ./help_dialog { HelpDialog }
 import ./intervals { Outcome, PracticeOutcome, Welcome }
 import ./kept
 import ./keys
+import ./ledger { Ledger }
 import ./ledger_dialog { LedgerDialog }
 import ./news_list { NewsList }
 import ./offer_card { OfferCard }
@@ -31,6 +32,11 @@ claim never uses Stroll.advance except [game.walk_to_the_bell]
 claim before kept.forget(_) {
   game.has_trades_to_lose returned false or dialog.confirm returned true
 }
+
+// Only these change a day's walk or the ledger, and each is proved not to do so in a practice.
+claim never uses kept.keep except [game.keep_real]
+claim never uses kept.forget except [game.start_over]
+claim never uses Ledger.record except [game.record_result]
 
 type Sheet = ledger | help
 
@@ -76,7 +82,11 @@ action ask_to_start_over() {
 }
 
 view Page() {
-  <main class="dark phase-{game.phase.name}" class.practice={game.practice is not none} on.keydown={hear_key(event)}>
+  <main
+    class="dark phase-{game.phase.name}"
+    class.practice={game.practice is not none}
+    on.keydown={hear_key(event)}
+  >
     <Header/>
     <div class="stage">
       <Square/>
@@ -160,7 +170,14 @@ view Tool(label: Str, icon: icons.Drawing, ...button) {
 }
 
 fn paper_title(contents: Str) -> Text {
-  whose = if game.is_watching { "The old hand's" } else if game.practice is none { "Your" } else { "Practice" }
+  whose = if game.is_watching {
+    "The old hand's"
+  } else if game.practice is none {
+    "Your"
+  } else {
+    "Practice"
+  }
+
   "{whose} {contents} for day {game.day.number}"
 }
 

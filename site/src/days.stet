@@ -2,6 +2,7 @@
 import random
 import ./coins { Currency, Purse, opening_purse }
 import ./headlines
+import ./market { Market }
 import ./news { News }
 import ./old_hand
 import ./receipt { Receipt }
@@ -22,6 +23,7 @@ pub fn Day.new(number: DayNumber) -> Day {
   // Par can be reached by the rules, since the old hand reaches it, and it doubles the purse.
   claim old_hand.play(result.news).purse == Purse { currency: :sun, coins: result.par }
   claim result.par >= 200
+  claim result.par == old_hand.ending(Market(result.news)).score()
 
   var rng = random.new(number)
   loop {

@@ -93,15 +93,23 @@ pub fn has_trades_to_lose() -> Bool {
 
 // Starting over from the old hand's walk only stops the watching.
 pub fn start_over() {
+  claim if old @mode is not :real { kept.forget never called }
+
   if is_real() { kept.forget(@day.number) }
   show_day()
 }
 
 // This follows each move. A tab that's merely left open can't overwrite one that's being played.
 fn keep_walk() {
-  if is_real() { kept.keep(@day.number, real_walk()) }
+  if is_real() { keep_real(real_walk()) }
   if @practice is some(it) { kept.keep_practice(@day, it.origin, @walk, it.pace) }
   if not @is_watching { kept.mark_last_walked(@day.number) }
+}
+
+fn keep_real(left: Left) {
+  proved require @mode is :real
+
+  kept.keep(@day.number, left)
 }
 
 fn real_walk() -> Left { Left { walk: @walk, pace: @real_pace, began: @began } }
@@ -171,7 +179,7 @@ pub fn choose_pace(chosen: Pace) {
   // This isn't a move, so it's kept only if the kept walk or practice is still this one.
   real = kept.find(@day) else return
   if is_real() and real.walk.progress() == @walk.progress() {
-    kept.keep(@day.number, Left { ..real, pace: chosen })
+    keep_real(Left { ..real, pace: chosen })
   }
 
   if @practice is some(it) and kept.find_practice(@day, real) is some((left, _)) {
@@ -206,10 +214,16 @@ fn walk_to_the_bell() {
 }
 
 fn ring_bell() {
-  (played, purse) = (@day, @walk.market.purse)
-  if is_real() { @ledger.change(it => it.record(played, purse)) }
+  if is_real() { record_result() }
   show_receipt()
   sound.closing_bell()
+}
+
+fn record_result() {
+  proved require @mode is :real
+
+  (played, purse) = (@day, @walk.market.purse)
+  @ledger.change(it => it.record(played, purse))
 }
 
 fn show_receipt() {

@@ -192,7 +192,8 @@ test "whatever is practiced, reloaded or opened, the real walk and the ledger st
     match Errand.all[rng.below(Errand.all.size)] {
       :practice => {
         if is_paused { continue }
-        offered = List.filled_by(40, stop => stop).filter(stop => tab.count(css("#visit-{stop}")) == 1)
+        offered =
+          List.filled_by(40, stop => stop).filter(stop => tab.count(css("#visit-{stop}")) == 1)
         if not offered.is_empty() { practice_from(tab, offered[rng.below(offered.size)]) }
       }
       :play => if is_paused {

@@ -72,7 +72,7 @@ view TradeButton(offer: Exchange?) {
 }
 
 view Advice(market: Market) {
-  would_trade = old_hand.choice(market) is not none
+  would_trade = old_hand.would_trade(market)
 
   <p class="advice" class.would-trade={would_trade}>
     "The old hand would "

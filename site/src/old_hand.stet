@@ -1,8 +1,9 @@
 // A rival to measure the player against. The old hand plays by the same rules, and knows only the
 // news that has landed.
-import ./coins { Currency, Exchange }
-import ./market { Market }
+import ./coins { Currency, Exchange, Purse }
+import ./market { Market, closing_stop }
 import ./news { News }
+import ./replay { moved_on }
 import ./stalls { Board }
 
 // The offer alongside, if taking it leads to more Suns at the bell than walking past does.
@@ -12,6 +13,12 @@ pub fn choice(market: Market) -> Exchange? {
   taken = F64(offer.received.coins) * prospects[Int(offer.received.currency)]
   kept = F64(offer.paid.coins) * prospects[Int(offer.paid.currency)]
   if taken > kept { offer } else { none }
+}
+
+pub fn would_trade(market: Market) -> Bool {
+  claim if result { market.offer() is not none }
+
+  choice(market) is not none
 }
 
 // Each board that's still to come, as it will read when the walker gets there.
@@ -41,6 +48,7 @@ fn suns_per_coin(boards: [Board]) -> List<F64> {
 
 pub fn play(news: [News]) -> Market {
   claim result.is_closed() and result.news == news
+  claim result.purse == ending(Market(news))
 
   take_over(Market(news))
 }
@@ -48,11 +56,26 @@ pub fn play(news: [News]) -> Market {
 // The market at the bell, if the old hand walks the rest of the day. It meets later news as that
 // lands.
 pub fn take_over(start: Market) -> Market {
+  claim result.is_closed() and result.news == start.news
+  claim result.purse == ending(start)
+
   var market = start
   while not market.is_closed() {
-    if choice(market) is some(offer) { _ = market.accept(offer) }
-    market.walk_on()
+    invariant market.news == start.news and ending(market) == ending(start)
+
+    market = moved_on(market, would_trade(market))
   }
 
   market
+}
+
+// The purse that the old hand ends the day with, taking over here.
+pub spec fn ending(market: Market) -> Purse { purse_after(market, closing_stop - market.stop) }
+
+spec fn purse_after(market: Market, stops: Int) -> Purse {
+  if stops <= 0 {
+    market.purse
+  } else {
+    purse_after(moved_on(market, would_trade(market)), stops - 1)
+  }
 }

@@ -1,9 +1,9 @@
 // The walk in real time. The market moves a whole stop at a time, and this fills in between.
 import json { Json }
 import ./coins { Exchange }
-import ./market { Market, Stop }
+import ./market { Market, Stop, closing_stop }
 import ./news { News }
-import ./replay { is_reachable, replay, rewind, trade_stops }
+import ./replay { is_reachable, is_where_they_stood, replay, rewind, trade_stops }
 
 pub table Pace | label: Str | seconds_per_stop: F64 | hint: Str {
   browse       | "Browse"   | 1.6                   | "You wait at each stall, for as long as you like."
@@ -147,5 +147,8 @@ pub fn bring_back(news: [News], progress: Progress) -> Stroll? {
 
 // The walk as it was on coming alongside the stall at `stop`, before any deal there.
 pub fn Stroll.rewound(self, stop: Stop) -> Stroll {
+  claim result.market.stop == stop and is_where_they_stood(result.market, @market)
+  claim result.is_alongside() == (stop < closing_stop)
+
   Stroll { market: rewind(@market, stop), stride: open_ground }
 }
