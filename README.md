@@ -11,6 +11,8 @@ purse at its rate. Finish in Suns with more than you brought, and the receipt dr
 - Each numbered day has the same news for everyone, so you can send a link such as `?day=12`. Stars
   measure you against the old hand, a rival whom you can watch. The browser keeps your best results,
   and your latest walk of each day.
+- At the bell, **Go over my walk** shows where you lost Suns to the old hand, and **Practice from
+  here** lets you try again from that stall, with its advice.
 
 It's written in Stet, whose pages are experimental, and has been tried only in Chromium.
 
@@ -74,16 +76,16 @@ The brief left these open:
 
 ### Turning points
 
-- A turning point is an offer where you chose otherwise than the old hand would have, with your purse
-  and boards, and only the news that had landed. Go over my walk lists them in order, from par to
-  your result. The old hand's receipt has none, and no practice.
+- A turning point is an offer where you chose otherwise than the old hand would have, with your
+  purse and boards, and only the news that had landed. Go over my walk lists them in order, from par
+  to your result. The old hand's receipt has none, and no practice.
 - Each has two figures: the Suns that the old hand would have finished with, taking over after its
-  own choice, and after yours. It meets later news as that lands. A finish in another currency counts
-  as 0, and the line says so.
+  own choice, and after yours. It meets later news as that lands. A finish in another currency
+  counts as 0, and the line says so.
 - The difference is the point's cost or gain, and is listed even if it's 0. The greatest cost, if
   there's any, is marked, and the earliest on a tie.
-- **Par, less the costs, plus the gains, is exactly your final Suns,** or 0 if you finished in another
-  currency.
+- **Par, less the costs, plus the gains, is exactly your final Suns,** or 0 if you finished in
+  another currency.
 - Each shows the trades that the old hand would have made from that stall on, up to the first that
   gives Suns. So if it would have kept its Suns there, you see its next loop.
 - A reload while you go over a walk shows its receipt.
@@ -91,8 +93,8 @@ The brief left these open:
 ### Practice
 
 - Practice from here, on a turning point or a trade, opens paused alongside that stall, before any
-  deal there. **It starts just where you stood,** with the purse, boards, news and earlier trades that
-  you had, so the same presses from there give the same sums and final purse.
+  deal there. **It starts just where you stood,** with the purse, boards, news and earlier trades
+  that you had, so the same presses from there give the same sums and final purse.
 - **Practice never changes your real walk or the ledger,** whatever you reload or open.
 - A practice is marked as one, and follows the usual rules. Alongside an offer, it says whether the
   old hand would trade or pass, which a real walk never does.
@@ -106,7 +108,8 @@ The brief left these open:
 - A practice comes back only while the walk that it came from is still the kept one. Another try is
   another walk, even with the same trades. If another tab has replaced the walk, the practice plays
   on in its own tab, and is no longer kept.
-- If a kept practice can't be read, or couldn't have been played, the real receipt shows.
+- If a kept practice can't be read, or couldn't have been played, the real receipt shows. One that
+  parts from the real walk before its first turning point or trade couldn't have been.
 
 ### Space and the focus
 
@@ -155,10 +158,23 @@ For any news and any presses:
   without a star, if there is one.
 - On a numbered day, any profit in Suns earns a star, nothing less does, and matching the old hand
   earns all three.
+- For any finished walk, par less the turning points' costs plus their gains is exactly the final
+  Suns, or 0 in another currency.
+- At each stall where you stood, there's a turning point just if there was an offer and you chose
+  otherwise than the old hand. It has that offer, your choice, and what the old hand finishes with
+  after each choice. The points are in order, and the marked one is the earliest of the greatest
+  costs. That the old hand chooses by landed news alone, and the trades that are shown with a point,
+  are only tested.
+- A walk that's rewound for a practice is alongside that stall, before any deal there, with the very
+  purse, boards, news and trades that you came to it with. The same trades from there lead to the
+  same market. That each button asks for its own stall is only tested.
+- The page keeps or forgets a day's walk, and records a result, only while it's showing a real walk
+  and not a practice. That it always knows which it's showing, and that a practice is saved apart
+  from the walk, are only tested.
 
-The proofs stop at the rules' files, apart from those about late frames and Start over, which rely
-on Stet's experimental model of a page. They're about calls that return, and none says that a call
-can't panic.
+The proofs stop at the rules' files, apart from those about late frames, Start over and what a
+practice leaves alone, which rely on Stet's experimental model of a page. They're about calls that
+return, and none says that a call can't panic.
 
 That a day can be won is checked on every call: news is drawn until the old hand, playing by the
 rules, at least doubles the purse, and that result is proved to be the day's par.
@@ -179,9 +195,14 @@ rules, at least doubles the purse, and that result is proved to be the day's par
 - That drawing a day comes to an end, and that its news and par haven't changed. test/every_day.stet
   checks all 9,999 days in native code, and page tests check six pars in the browser's.
 - That no number in a loop's drawing hides another, for every loop that the stalls allow.
-- That the offer, its buttons and a warning show without scrolling, and that the receipt and the
-  dialogs can be read, in 17 sizes of window from 320 by 568 and 640 by 360 up. In a smaller one,
-  Trade may have to be scrolled to.
+- That the offer, its buttons, a warning and a practice's mark and advice show without scrolling,
+  and that the receipt, the turning points and the dialogs can be read, in 17 sizes of window from
+  320 by 568 and 640 by 360 up. In a smaller one, Trade may have to be scrolled to.
+- That the page prints the right turning points, on seven walks, and that they match a plain model
+  on random days and walks.
+- That a practice comes back as it was left, and that the real walk, the ledger and the last pace
+  stay as they were, after random practices, reloads and visits. Also the advice, two tabs, damaged
+  practices and full storage.
 - That each move is saved, and that every day opens as it was left after random play, watching and
   visits to other days. Also the pace that comes back, two tabs, damaged walks, full storage, and
   which day an address opens.
@@ -192,10 +213,12 @@ rules, at least doubles the purse, and that result is proved to be the day's par
 ## The code
 
 It's all in site/src. The rules have no vars or views: coins, stalls, news, market, replay, stroll,
-receipt, outlook, old_hand, days and ledger, which are best read in that order. game.stet has the
-game's state, kept.stet saves the walks, focus.stet follows Tab, app.stet lays out the page, and
-square.stet puts the picture together.
+receipt, outlook, old_hand, turning_points, days and ledger, which are best read in that order.
+game.stet has the game's state, kept.stet saves the walks and practices, focus.stet follows Tab,
+app.stet lays out the page, and square.stet puts the picture together.
 
 The page uses Stet's look, icons, dialog, shortcuts and tooltips, and extra/data_table for the
 ledger. The receipt is numbered lists and not a data table, because its lines sit inside their loops
-and only make sense in order.
+and only make sense in order. The turning points aren't a table either, since each leads on from the
+one before and holds a list of its own. They aren't a tab beside the receipt, because Go over my
+walk is one of the choices at the bell, and on a phone the paper is below those.
