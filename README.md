@@ -6,6 +6,8 @@ stall at half your pace. Until a changer hears, the board is wrong, and one pres
 purse at its rate. Finish in Suns with more than you brought, and the receipt draws every loop.
 
 - **Space** or **Trade** takes the offer alongside, **→** walks on, **P** pauses and **?** explains.
+- At a stall that doesn't deal in your coin, **G** or **Go and trade** hurries to the next one that
+  does, and takes its offer.
 - A green percentage is a bargain. It's solid if you'll get there before the news does.
 - At the **Browse** pace you wait at every stall, and the game becomes a puzzle with no clock.
 - Each numbered day has the same news for everyone, so you can send a link such as `?day=12`. Stars
@@ -37,7 +39,9 @@ The brief left these open:
 - Nothing is converted at the closing bell. A purse that isn't in Suns earns no stars.
 - The choices at the bell do nothing for a second, so that a click that was meant for the last stall
   can't throw the receipt away, or start or drop a practice.
-- Every line of a receipt gives its changer and its lap.
+- Every line of a receipt gives its changer and its lap. Its Practice from here is on the same line
+  wherever there's room.
+- The buttons show their keys, except on a device that has a touch screen.
 - There's no time-left bar at Browse. The old hand walks at Brisk whatever pace is chosen, so the
   bar stays while you watch.
 - A loop runs from Suns back to Suns. A return to another currency on the way is drawn as a side
@@ -46,6 +50,27 @@ The brief left these open:
 - The ledger keeps each day's most Suns and most stars. Only a finish in Suns is written down, and
   never the old hand's.
 - A numbered day's news and par never change, since links and saved results rely on them.
+
+### Go and trade
+
+- At a stall that doesn't deal in your coin, the card shows what the next one that does is offering
+  for your purse, with its rounding and its percentage. It warns if there's no way back to Suns after
+  that trade, unless it's already saying that there's none at all.
+- Go and trade works only alongside such a stall, and only if another deals in your coin before the
+  bell. It works at every pace and in a practice, and is never there while you watch the old hand.
+- It hurries you to that stall, as Walk on does, and takes the offer. You're then alongside, at your
+  usual pace. On the way the card says where you're going, and neither it nor Walk on does anything.
+- **One press makes one trade at most, and only at the stall that it named.**
+- **It takes only the offer that was showing at the press,** by rule 1. If news has changed that
+  rate when you get there, even for the better, there's no trade. You're alongside the new offer,
+  which you can take by hand, and the card says why. It also says beforehand if a runner who's
+  already out will get there first.
+- **A walk that uses it has the same receipt, turning points and stars as one with the same trades
+  made by hand.**
+- Any pause calls it off, hurry and all, and so does a reload or leaving the day. A change of pace
+  doesn't.
+- Its button is never where Trade is, and Space presses it only if you tabbed to it at this stall. So
+  a late click or Space that was meant for Trade never sets it off.
 
 ### Keeping a walk
 
