@@ -135,7 +135,50 @@ pub fn Market.offer(self) -> Exchange? {
     == (not @is_closed() and not @has_traded_here() and @purse.coins * (quote?.rate else 0) >= 100)
 
   if @is_closed() or @has_traded_here() { return none }
-  line = try @board_at(@stop).quote(@purse.currency)
+  @offer_at(@stop)
+}
+
+pub fn Market.takes_the_purse(self, stop: Stop) -> Bool {
+  claim result
+    == (@purse.currency == stall_at(stop).first or @purse.currency == stall_at(stop).second)
+
+  stall_at(stop).swaps(@purse.currency) is not none
+}
+
+// The next stall before the bell that deals in the purse's coin.
+pub fn Market.next_taker(self) -> Stop? {
+  claim if result is some(next) { @stop < next < closing_stop and @takes_the_purse(next) }
+  claim every stop in @stop + 1..(result else closing_stop) { not @takes_the_purse(stop) }
+
+  for stop in @stop + 1..closing_stop {
+    if @takes_the_purse(stop) { return stop }
+  }
+
+  none
+}
+
+// At a stall that doesn't deal in the purse's coin, this is what the next one that does would give
+// for it, as that board reads now.
+pub fn Market.offer_ahead(self) -> Trade? {
+  spec quote = @next_taker().map(next => @board_at(next).quote(@purse.currency)) else none
+  claim if result is some(Trade { stop, exchange: offer }) {
+    stop == @next_taker()
+      and offer.paid == @purse
+      and offer.rate == quote?.rate
+      and offer.received.currency == quote?.gives
+  }
+
+  claim (result is not none)
+    == (not @takes_the_purse(@stop) and @purse.coins * (quote?.rate else 0) >= 100)
+
+  if @takes_the_purse(@stop) { return none }
+  stop = try @next_taker()
+  Trade { stop, exchange: try @offer_at(stop) }
+}
+
+// What the board at this stop would give for the whole purse, as it reads now.
+pub fn Market.offer_at(self, stop: Stop) -> Exchange? {
+  line = try @board_at(stop).quote(@purse.currency)
   exchange(@purse, line.rate, line.gives)
 }
 

@@ -127,3 +127,22 @@ test "a changer who has heard all the news goes by the harbor, and offers no bar
 
 expect visit_text(0) == "Orla, lap 1" and visit_text(9) == "Zeno, lap 1"
 expect visit_text(10) == "Orla, lap 2" and visit_text(39) == "Zeno, lap 4"
+
+test "the offer ahead is the next one that walking comes to, unless its board is rechalked first" (
+  number: DayNumber,
+  presses: [Bool; 40],
+) {
+  for market in moments(Day(number).news, presses) {
+    var next = copy market
+    while next.offer() is none and not next.is_closed() { next.walk_on() }
+    ahead = market.offer_ahead()
+    if market.has_traded_here() or next.stop == market.stop or next.is_closed() {
+      expect ahead is none
+    } else {
+      expect ahead?.stop == next.stop
+      if next.board_at(next.stop) == market.board_at(next.stop) {
+        expect ahead?.exchange == next.offer()
+      }
+    }
+  }
+}

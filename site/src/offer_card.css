@@ -3,6 +3,7 @@
 
 /* The height is fixed, so that the buttons never move under a finger. */
 .terms { display: flex; flex-direction: column; gap: .2rem; height: 6.9rem }
+.terms:has(.next) { gap: 0; line-height: 1.2 }
 h2 { font-size: 1.1rem; font-style: italic; color: var(--faint-chalk) }
 .open h2 { color: #f7d774 }
 .heading { display: flex; align-items: center; justify-content: space-between; white-space: nowrap }
@@ -16,6 +17,9 @@ h2 { font-size: 1.1rem; font-style: italic; color: var(--faint-chalk) }
 .verdict strong { font-size: 1.15rem }
 .verdict.good { color: var(--gain) }
 .verdict.bad { color: var(--loss) }
+.swaps { font-size: .85rem; color: var(--faint-chalk) }
+.next { display: flex; align-items: baseline; justify-content: space-between; margin-top: auto; white-space: nowrap }
+.next .verdict { margin: 0; font-size: 1.15em }
 
 .time-left { height: 4px; margin: .6rem 0; border-radius: 2px; background: #ffffff22 }
 .open .time-left { background: #f7d774 }
@@ -32,7 +36,8 @@ kbd { padding: 0 .35em; border: 1px solid; background: none; color: inherit; fon
   .offer { padding: .4rem .6rem .6rem }
   .terms { gap: 0; height: 6rem }
   .swap { font-size: 1rem }
-  .advice { font-size: .75rem }
+  .advice, .swaps { font-size: .75rem }
+  .next { font-size: .85rem }
 
   /* Under the buttons it could be off the screen, so it goes over the harbor. */
   .caution { position: fixed; top: 2.2rem; left: .5rem; max-width: calc(100vw - 1rem) }

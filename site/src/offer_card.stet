@@ -2,7 +2,7 @@
 import ./coin_art { CoinIcon }
 import ./coins { Exchange, Purse, decimal, signed }
 import ./game
-import ./market { Market, closing_stop, stall_at }
+import ./market { Market, Stop, Trade, stall_at }
 import ./old_hand
 import ./outlook
 import ./stroll { open_ground }
@@ -30,6 +30,10 @@ pub view OfferCard() {
         <h2>"Traded with {@changer}"</h2>
         <Swap exchange={trade.exchange}/>
         <Revision market={@market} exchange={trade.exchange}/>
+      } else if @market.offer_ahead() is some(ahead) {
+        <div class="heading"><h2>"Passing {@changer}"</h2></div>
+        <p class="swaps">{swaps_words(@market)}</p>
+        <OfferAhead market={@market} ahead={ahead}/>
       } else {
         <h2>"Passing {@changer}"</h2>
         <NoOffer market={@market}/>
@@ -101,14 +105,30 @@ view Amount(purse: Purse) {
 }
 
 view Edge(market: Market) {
-  quote = market.board_at(market.stop).quote(market.purse.currency)
-    else panic("an offer comes from the board")
-  edge = market.edge(quote)
+  edge = edge_at(market, market.stop)
 
   <p class="verdict" class.good={edge > 0} class.bad={edge < -7}>
     <strong>"{signed(edge)}%"</strong>
     " against the harbor price"
   </p>
+}
+
+fn edge_at(market: Market, stop: Stop) -> Int {
+  quote =
+    market.board_at(stop).quote(market.purse.currency) else panic("an offer comes from the board")
+  market.edge(quote)
+}
+
+view OfferAhead(market: Market, ahead: Trade) {
+  stall = stall_at(ahead.stop)
+  edge = edge_at(market, ahead.stop)
+  deed = if outlook.beats_the_news(market, stall) { "is offering" } else { "will rechalk first" }
+
+  <p class="next">
+    <span>"{stall.changer}, {distance_words(market, ahead.stop)}, {deed} "</span>
+    <strong class="verdict" class.good={edge > 0} class.bad={edge < -7}>"{signed(edge)}%"</strong>
+  </p>
+  <Swap exchange={ahead.exchange}/>
 }
 
 view Revision(market: Market, exchange: Exchange) {
@@ -119,25 +139,27 @@ view Revision(market: Market, exchange: Exchange) {
 }
 
 view NoOffer(market: Market) {
-  stall = stall_at(market.stop)
-  held = market.purse.currency
-
-  if stall.swaps(held) is some(other) {
+  if stall_at(market.stop).swaps(market.purse.currency) is some(other) {
     <p>"Your purse wouldn't fetch one whole {other.singular} here."</p>
   } else {
-    <p>"This stall swaps only {stall.first.plural} and {stall.second.plural}."</p>
+    <p>{swaps_words(market)}</p>
   }
-  <p class="verdict next">{next_taker_words(market)}</p>
+  <p class="verdict">{next_taker_words(market)}</p>
+}
+
+fn swaps_words(market: Market) -> Text {
+  stall = stall_at(market.stop)
+  "This stall swaps only {stall.first.plural} and {stall.second.plural}."
 }
 
 fn next_taker_words(market: Market) -> Text {
   held = market.purse.currency
-  for stop in market.stop + 1..closing_stop {
-    stall = stall_at(stop)
-    other = stall.swaps(held) else continue
-    away = (stop - market.stop).with_noun("stall", "stalls")
-    return "{stall.changer} gives {other.plural} for {held.plural}, {away} on."
-  }
+  stop = market.next_taker() else return "Nobody else takes {held.plural} before the bell."
+  stall = stall_at(stop)
+  other = stall.swaps(held) else panic("that stall takes the purse")
+  "{stall.changer} gives {other.plural} for {held.plural}, {distance_words(market, stop)}."
+}
 
-  "Nobody else takes {held.plural} before the bell."
+fn distance_words(market: Market, stop: Stop) -> Text {
+  "{(stop - market.stop).with_noun("stall", "stalls")} on"
 }

@@ -30,13 +30,26 @@ test "a double click trades once" {
   expect text_of(tab, ".purse") == "78 Moons" and tab.is_disabled("Trade")
 }
 
-test "a stall with no use for the purse says who has" {
+test "a stall with no use for the purse says who has, and what that board is offering" {
   tab = browse()
   walk_on(tab, 1)
   expect tab.is_disabled("Trade")
-  expect text_of(tab, ".terms p")
-    == "This stall swaps only Moons and Gulls. | Nell gives Embers for Suns, 3 stalls on."
+  expect tab.texts(css(".terms p")) == [
+    "This stall swaps only Moons and Gulls.",
+    "Nell, 3 stalls on, is offering +16%",
+    "100 Suns → 86 Embers",
+    "100 × 0.86 = 86.00, with nothing to round",
+  ]
   expect text_of(tab, ".clock span") == "Day 1, lap 1 of 4 | 39 stalls to the bell"
+}
+
+test "the offer ahead says if a runner will get there first" {
+  // Kofi hears of Embers at stop 7, just as the walker comes by with some Moons.
+  tab = browse()
+  tab.click("Trade")
+  walk_on(tab, 2)
+  expect text_of(tab, ".next, .swap")
+    == "Kofi, 5 stalls on, will rechalk first +19% | 78 Moons → 85 Embers"
 }
 
 test "an offer can be read on the way, but taken only alongside" {
@@ -81,8 +94,10 @@ test "a pause or a hidden tab stops the walk" {
 test "the card warns before a trade, or a pass, that would strand the purse" {
   tab = browse()
   tab.click("Trade")
-  walk_on(tab, 36)
+  walk_on(tab, 31)
   expect tab.count(css(".caution")) == 0
+  walk_on(tab, 5)
+  expect text_of(tab, ".caution") == "Careful! There's no way back to Suns after that trade."
   walk_on(tab, 1)
   expect text_of(tab, ".caution") == "Careful! There's no way back to Suns after this trade."
   walk_on(tab, 1)

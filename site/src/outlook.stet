@@ -30,16 +30,26 @@ fn has_way_home(currency: Currency, from: Int) -> Bool {
 pub table Warning | words: Str {
   last_chance     | "Last chance! Trade here, or you can't get back to Suns."
   dead_end        | "Careful! There's no way back to Suns after this trade."
+  dead_end_ahead  | "Careful! There's no way back to Suns after that trade."
   stranded        | "There's no way back to Suns before the bell."
 }
 
 pub fn warning(market: Market) -> Warning? {
   can_pass = has_way_home(market.purse.currency, market.stop + 1)
-  offer = market.offer() else return if can_pass { none } else { :stranded }
+  offer = market.offer() else return if can_pass { warning_ahead(market) } else { :stranded }
   match (can_pass, has_way_home(offer.received.currency, market.stop + 1)) {
     (true, true) => none
     (true, false) => :dead_end
     (false, true) => :last_chance
     (false, false) => :stranded
+  }
+}
+
+fn warning_ahead(market: Market) -> Warning? {
+  ahead = try market.offer_ahead()
+  if has_way_home(ahead.exchange.received.currency, ahead.stop + 1) {
+    none
+  } else {
+    :dead_end_ahead
   }
 }

@@ -24,7 +24,9 @@ test "the runner wins a tie" {
 
 test "the last stalls warn of being stranded" {
   // Moons bought at stop 30 can go home only by Marit at 38 and Zeno at 39.
-  expect warning(played([], [30], until: 36)) is none
+  expect warning(played([], [30], until: 31)) is none
+  expect warning(played([], [30], until: 35)) == :dead_end_ahead
+  expect warning(played([], [30], until: 36)) == :dead_end_ahead
   expect warning(played([], [30], until: 37)) == :dead_end
   expect warning(played([], [30], until: 38)) == :last_chance
   expect warning(played([], [30], until: 39)) == :stranded
@@ -61,6 +63,13 @@ fn can_after_passing(take market: Market) -> Bool {
   can_end_in_suns(next)
 }
 
+// The market on reaching the first stall, from here on, that has an offer.
+fn at_next_offer(take market: Market) -> Market {
+  var next = market
+  while next.offer() is none and not next.is_closed() { next.walk_on() }
+  next
+}
+
 test "a warning is given exactly when trying every way of playing bears it out" (
   number: DayNumber,
   presses: [Bool; 40],
@@ -71,6 +80,10 @@ test "a warning is given exactly when trying every way of playing bears it out" 
     expect (given == :stranded) == (not by_passing and not by_trading)
     expect (given == :last_chance) == (by_trading and not by_passing)
     expect (given == :dead_end) == (by_passing and not by_trading and market.offer() is not none)
+
+    next = at_next_offer(market)
+    is_passing = market.offer() is none and not market.has_traded_here() and not next.is_closed()
+    expect (given == :dead_end_ahead) == (is_passing and by_passing and not can_after_trading(next))
   }
 }
 
