@@ -1,7 +1,7 @@
 // The walk in real time. The market moves a whole stop at a time, and this fills in between.
 import json { Json }
 import ./coins { Exchange }
-import ./market { Market, Stop, closing_stop }
+import ./market { Market, Stop, Trade, closing_stop }
 import ./news { News }
 import ./replay { is_reachable, is_where_they_stood, replay, rewind, trade_stops }
 
@@ -31,6 +31,10 @@ pub type Stroll {
   pub readonly stride: F64 = 0.0,
   // The walker hurries until alongside this stop.
   hurry_to: Int = -1,
+  // The trade that Go and trade is on its way to make, just as it was shown at the press.
+  pub readonly errand: Trade? = none,
+  // The latest errand whose offer had changed when the walker got there.
+  pub readonly missed: Trade? = none,
 }
   // Even a walk that was brought back is one that the rules allow.
   claim is_reachable(@market)
@@ -103,6 +107,7 @@ fn Stroll.seconds_per_stop(self, pace: Pace) -> F64 {
 pub fn Stroll.hurry(edit self) {
   claim identical(@market, old @market)
 
+  if @errand is not none { return }
   @hurry_to = @market.stop + (if @is_alongside() { 1 } else { 0 })
 }
 
@@ -113,7 +118,37 @@ pub fn Stroll.press(edit self, shown: Exchange) -> Bool {
     @market.is_one_trade_after(old @market) and @stride == old @stride
   }
 
-  @is_alongside() and @market.accept(shown)
+  if not (@is_alongside() and @market.accept(shown)) { return false }
+  @errand = none
+  true
+}
+
+pub fn Stroll.can_go(self) -> Bool {
+  @errand is none and @is_alongside() and @market.offer_ahead() is not none
+}
+
+// Sets off to make the trade that the player was shown, provided that it's still the one ahead.
+pub fn Stroll.go(edit self, shown: Trade) {
+  if not @can_go() or @market.offer_ahead() != shown { return }
+  @errand = shown
+  @hurry_to = shown.stop
+}
+
+// Ends the errand if the walker has come alongside its stall, and returns the trade if it's made.
+// A trade is only ever at the rate that was shown, so there's none if news has changed the board.
+pub fn Stroll.finish_errand(edit self) -> Exchange? {
+  planned = copy try @errand
+  if @market.stop != planned.stop or not @is_alongside() { return none }
+  if @press(planned.exchange) { return planned.exchange }
+  @errand = none
+  @missed = planned
+  none
+}
+
+pub fn Stroll.call_off_errand(edit self) {
+  if @errand is none { return }
+  @errand = none
+  @hurry_to = -1
 }
 
 // How far a walk has got. With the day's news, this is all that it takes to bring it back.

@@ -1,7 +1,11 @@
-import ./helpers { Ship, moments, news_of }
+import ./days { Day, DayNumber }
+import ./helpers { Ship, gulls_rise, moments, news_of, played }
 
 fn Stroll.run(edit self, seconds: F64, pace: Pace) {
-  for _ in 0..(seconds * 100.0).to_int_clamped(0, 100_000) { @advance(0.01, pace) }
+  for _ in 0..(seconds * 100.0).to_int_clamped(0, 100_000) {
+    @advance(0.01, pace)
+    _ = @finish_errand()
+  }
 }
 
 test "a press counts only alongside the stall" {
@@ -60,13 +64,18 @@ test "each pace takes its own time over a stop, and hurrying ends at the next st
   expect walk.time_to(4, :brisk) == 15 + 126
 }
 
-type Press = trade | walk_on | wait_a_little | wait_long
+type Press = trade | walk_on | go | pause | wait_a_little | wait_long
 
 fn Stroll.obey(edit self, press: Press) {
   match press {
     :trade => if @market.offer() is some(offer) { _ = @press(offer) }
     :walk_on => @hurry()
-    :wait_a_little => @advance(0.1, :browse)
+    :go => if @market.offer_ahead() is some(ahead) { @go(ahead) }
+    :pause => @call_off_errand()
+    :wait_a_little => {
+      @advance(0.1, :browse)
+      _ = @finish_errand()
+    }
     :wait_long => @run(2.0, :browse)
   }
 }
@@ -133,4 +142,86 @@ test "a rewound walk is just where the player stood, and the same presses end it
   }
 
   expect again.market == walk.market
+}
+
+// A walk that has just come alongside this stop, after trades at those.
+fn standing(news: [News], presses: [Int], stop: Int) -> Stroll {
+  Stroll { market: played(news, presses, until: stop), stride: open_ground }
+}
+
+test "an errand hurries to its stall, trades, and goes on at the usual pace" {
+  (pace, rest_of_the_stop) = each((Pace.stroll, 2.24), (Pace.brisk, 1.26))
+  var walk = standing([], [], 1)
+  walk.obey(:go)
+
+  // Nell is three stops on, at half a second each.
+  walk.run(1.45, pace)
+  expect walk.market.trades.is_empty()
+  walk.run(0.1, pace)
+  expect walk.progress() == Progress { traded_at: [4], stop: 4, is_alongside: true }
+  walk.run(rest_of_the_stop - 0.1, pace)
+  expect walk.market.stop == 4
+  walk.run(0.2, pace)
+  expect walk.market.stop == 5
+}
+
+test "an errand is refused on open ground, and for any trade but the one that's ahead" {
+  var walk = Stroll { market: played([], [], until: 1) }
+  nells = walk.market.offer_ahead() else panic("Nell takes Suns")
+  walk.go(nells)
+  expect walk.errand is none
+
+  // A lap later Nell's board is the same, but it's another visit.
+  walk = standing([], [], 11)
+  walk.go(nells)
+  expect walk.errand is none and walk.market.offer_ahead()?.exchange == nells.exchange
+}
+
+test "an errand makes no trade at a rate that has changed, for better or for worse" {
+  // Nell hears at stop 14, just as the walker comes by.
+  (worth, coins) = each((90, 107), (140, 69))
+  news = [News { ..gulls_rise, lands: 4, currency: :ember, worth }]
+  var walk = standing(news, [], 11)
+  walk.obey(:go)
+  walk.run(60.0, :browse)
+  expect walk.progress() == Progress { traded_at: [], stop: 14, is_alongside: true }
+  expect walk.errand is none and walk.missed?.exchange.received.coins == 86
+  expect walk.market.offer()?.received.coins == coins
+}
+
+test "calling off an errand ends its hurry, but leaves that of a plain Walk on" {
+  (press, reached) = each((Press.go, 1), (Press.walk_on, 2))
+  var walk = standing([], [], 1)
+  walk.obey(press)
+  walk.obey(:pause)
+  walk.run(60.0, :browse)
+  expect walk.progress() == Progress { traded_at: [], stop: reached, is_alongside: true }
+}
+
+test "after any presses, each errand has made at most the trade that it named, as if by hand" (
+  number: DayNumber,
+  presses: [Press; 300],
+) {
+  news = Day(number).news
+  var walk = Stroll(news), named: Trade? = none
+  for press in presses {
+    before = copy walk
+    walk.obey(press)
+    if press == :go and named is none and before.is_alongside() {
+      named = before.market.offer_ahead()
+    }
+
+    if press == :pause { named = none }
+    made = walk.market.trades[before.market.trades.size..]
+    if named is some(it) and (walk.market.stop, walk.is_alongside()) >= (it.stop, true) {
+      by_hand = played(news, trade_stops(before.market).map(stop => Int(stop)), until: it.stop)
+      expect made == if by_hand.offer() == it.exchange { [it][..] } else { [] }
+      expect walk.market.stop == it.stop
+      named = none
+    } else if press != :trade {
+      expect made.is_empty()
+    }
+
+    expect walk.errand == named
+  }
 }
