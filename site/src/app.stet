@@ -59,6 +59,7 @@ fn hear_key(event: KeyEvent) {
   match wanted {
     :trade => if game.market.offer() is some(shown) { game.trade(shown) }
     :walk_on => game.hurry()
+    :go => if game.market.offer_ahead() is some(shown) { game.go_and_trade(shown) }
     :pause => if game.phase == :paused { game.resume() } else { game.pause() }
     :help => show(:help)
   }

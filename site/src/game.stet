@@ -5,7 +5,7 @@ import ./coins { Exchange, Purse }
 import ./days { Day, DayNumber }
 import ./kept { Left, Origin }
 import ./ledger { Ledger }
-import ./market { Stop }
+import ./market { Stop, Trade }
 import ./old_hand
 import ./receipt { Receipt }
 import ./sound
@@ -47,12 +47,19 @@ pub var is_going_over = false
 tested claim @walk.market.news == @day.news
 tested claim (@phase == :closed) == @walk.market.is_closed()
 
+// No errand outlasts a pause or the day, and the old hand is never sent on one.
+tested claim @walk.errand is none or (@phase == :walking and not @is_watching)
+
 // The walk changes in every frame, so views that don't move follow these.
 pub live market = @walk.market
 pub live is_alongside = @walk.is_alongside()
+pub live errand = @walk.errand
+pub live missed = @walk.missed
 
 pub live can_trade =
   @phase == :walking and not @is_watching and @is_alongside and @market.offer() is not none
+
+pub live can_go = @phase == :walking and not @is_watching and @walk.can_go()
 
 fn day_in_address() -> DayNumber? { DayNumber.of(try router.query("day")?.to_int()) }
 
@@ -150,11 +157,18 @@ pub fn trade(shown: Exchange) {
   if @can_trade { press(shown) }
 }
 
+pub fn go_and_trade(shown: Trade) {
+  if @can_go { @walk.go(shown) }
+}
+
 fn press(shown: Exchange) {
-  if not @walk.press(shown) { return }
+  if @walk.press(shown) { after_trade(shown) }
+}
+
+fn after_trade(made: Exchange) {
   keep_walk()
   sound.coins()
-  if shown.received.is_home() and Receipt(@walk.market).loops.last() is some(closed) {
+  if made.received.is_home() and Receipt(@walk.market).loops.last() is some(closed) {
     sound.loop_closed(closed.gain() > 0)
   }
 }
@@ -164,6 +178,7 @@ pub fn hurry() {
 }
 
 pub fn pause() {
+  @walk.call_off_errand()
   if @phase == :walking { @phase = :paused }
 }
 
@@ -249,6 +264,7 @@ fn step(seconds: F64) {
   before = @walk.progress()
   @walk.advance(seconds, if @is_watching { :brisk } else { @pace })
   if @walk.progress() != before { keep_walk() }
+  if @walk.finish_errand() is some(made) { after_trade(made) }
   if @day.news.any(item => before.stop < item.lands <= @walk.market.stop) { sound.ships_bell() }
 }
 

@@ -3,7 +3,7 @@
 
 /* The height is fixed, so that the buttons never move under a finger. */
 .terms { display: flex; flex-direction: column; gap: .2rem; height: 6.9rem }
-.terms:has(.next) { gap: 0; line-height: 1.2 }
+.terms:has(.go, .next) { gap: 0; line-height: 1.2 }
 h2 { font-size: 1.1rem; font-style: italic; color: var(--faint-chalk) }
 .open h2 { color: #f7d774 }
 .heading { display: flex; align-items: center; justify-content: space-between; white-space: nowrap }
@@ -17,6 +17,8 @@ h2 { font-size: 1.1rem; font-style: italic; color: var(--faint-chalk) }
 .verdict strong { font-size: 1.15rem }
 .verdict.good { color: var(--gain) }
 .verdict.bad { color: var(--loss) }
+.go { min-height: 2.1rem; margin-top: -.45rem; padding: 0 .6rem; border: 1px solid #f7d774; background: none; color: #f7d774; font-weight: 700; touch-action: manipulation }
+.go:enabled:hover { background: #ffffff22 }
 .swaps { font-size: .85rem; color: var(--faint-chalk) }
 .next { display: flex; align-items: baseline; justify-content: space-between; margin-top: auto; white-space: nowrap }
 .next .verdict { margin: 0; font-size: 1.15em }
@@ -38,8 +40,9 @@ kbd { padding: 0 .35em; border: 1px solid; background: none; color: inherit; fon
   .swap { font-size: 1rem }
   .advice, .swaps { font-size: .75rem }
   .next { font-size: .85rem }
+  .go { min-height: 2rem; margin-top: -.2rem }
 
-  /* Under the buttons it could be off the screen, so it goes over the harbor. */
-  .caution { position: fixed; top: 2.2rem; left: .5rem; max-width: calc(100vw - 1rem) }
+  /* Under the buttons they could be off the screen, so they go over the harbor. */
+  .cautions { position: fixed; top: 2.2rem; left: .5rem; max-width: calc(100vw - 1rem) }
   .time-left { margin: .3rem 0 .4rem }
 }

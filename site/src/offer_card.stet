@@ -17,7 +17,9 @@ pub view OfferCard() {
 
   <section class="offer" class.open={game.can_trade} aria-label="The offer">
     <div class="terms" aria-live={if game.pace == :browse { "polite" } else { "off" }}>
-      if @market.offer() is some(offer) {
+      if game.errand is some(errand) {
+        <OnTheWay market={@market} errand={errand}/>
+      } else if @market.offer() is some(offer) {
         <div class="heading">
           <h2>
             if game.is_alongside { "{@changer} offers" } else { "Coming up: {@changer}" }
@@ -31,7 +33,12 @@ pub view OfferCard() {
         <Swap exchange={trade.exchange}/>
         <Revision market={@market} exchange={trade.exchange}/>
       } else if @market.offer_ahead() is some(ahead) {
-        <div class="heading"><h2>"Passing {@changer}"</h2></div>
+        <div class="heading">
+          <h2>"Passing {@changer}"</h2>
+
+          // This is well away from Trade, so that a late click for that can't land on it.
+          if not game.is_watching { <GoButton key={@market.stop} ahead={ahead}/> }
+        </div>
         <p class="swaps">{swaps_words(@market)}</p>
         <OfferAhead market={@market} ahead={ahead}/>
       } else {
@@ -56,7 +63,10 @@ pub view OfferCard() {
         <kbd aria-hidden="true">"→"</kbd>
       </button>
     </div>
-    <div role="status">
+    <div class="cautions" role="status">
+      if game.missed?.stop == @market.stop and not @market.has_traded_here() {
+        <p class="caution">"No trade was made, since {@changer}'s rate has changed."</p>
+      }
       if not game.is_watching and outlook.warning(@market) is some(warning) {
         <p class="caution">{warning.words}</p>
       }
@@ -73,6 +83,27 @@ view TradeButton(offer: Exchange?) {
     "Trade"
     <kbd aria-hidden="true">"Space"</kbd>
   </button>
+}
+
+view GoButton(ahead: Trade) {
+  <button class="go" disabled={not game.can_go} on.click={game.go_and_trade(ahead)}>
+    "Go and trade"
+    <kbd aria-hidden="true">"G"</kbd>
+  </button>
+}
+
+view OnTheWay(market: Market, errand: Trade) {
+  changer = stall_at(errand.stop).changer
+
+  <div class="heading">
+    <h2>"Going to {changer}"</h2>
+    <GoButton ahead={errand}/>
+  </div>
+  if market.offer_at(errand.stop) == errand.exchange {
+    <OfferAhead market={market} ahead={errand}/>
+  } else {
+    <p class="verdict">"{changer} has rechalked, so you'll get there without trading."</p>
+  }
 }
 
 view Advice(market: Market) {
@@ -161,5 +192,6 @@ fn next_taker_words(market: Market) -> Text {
 }
 
 fn distance_words(market: Market, stop: Stop) -> Text {
+  if stop == market.stop { return "just ahead" }
   "{(stop - market.stop).with_noun("stall", "stalls")} on"
 }
