@@ -1,5 +1,8 @@
 import test_tabs { BrowserTab, becomes_true, css, wait }
-import ./tabs { at_receipt, browse, go_to, open_quietly, practice_from, tab_to, text_of, walk_on }
+import ./tabs {
+  at_receipt, browse, come_back_to, go_to, is_in_view, open_quietly, practice_from, tab_to, text_of,
+  walk_on, windows_where,
+}
 
 with test_tabs
 
@@ -240,4 +243,27 @@ test "a G that's held down sets off only once" {
   tab.key_repeat("g")
   wait(3s)
   expect standing(tab) == "86 Embers | 35 stalls to the bell | Passing Idris"
+}
+
+test "in any window, the offer ahead and its button show without scrolling, well away from Trade" {
+  set_time_limit(5m)
+
+  // These are Bram on lap 1, a runner who'll be first, and a trade with no way back.
+  (presses, stop, cautions) = each((List<Int>(), 1, 0), ([0], 2, 0), ([0], 36, 1))
+  tab = come_back_to(1, presses, stop)
+  tab.click("Resume")
+  terms = ".swaps, .next > *, .swap, .rounding"
+  parts = "{terms}, .go, .buttons, .caution"
+  expect tab.count(css(parts)) == 7 + cautions
+  wrong = windows_where(tab, window => {
+    (go, trade) = (tab.bounding_box(css(".go")), tab.bounding_box(css(".trade")))
+    not is_in_view(tab, parts, window)
+      or not is_in_view(tab, terms, tab.bounding_box(css(".terms")))
+      or tab.overflows_horizontally(css(".terms"))
+      or go.overlaps(tab.bounding_box(css(".terms h2")))
+      or go.height < 32.0
+      or trade.y - (go.y + go.height) < 48.0
+  })
+
+  expect wrong == []
 }

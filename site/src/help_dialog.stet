@@ -15,6 +15,12 @@ pub view HelpDialog(on.close) {
         "the right coin for a bargain up ahead is how the old hand does so well."
       </p>
       <p>
+        "At a stall that doesn't deal in your coin, the card shows the next offer for your purse. "
+        <strong>"Go and trade"</strong>
+        " hurries you to that stall and takes it. If news changes the rate before you get there, "
+        "you stop without trading. Pausing calls it off."
+      </p>
+      <p>
         "At the bell, "
         <strong>"Go over my walk"</strong>
         " lists your turning points: the offers where you chose otherwise than the old hand would "

@@ -75,10 +75,11 @@ test "help pauses the walk" {
   expect tab.is_visible("Resume")
 }
 
-test "help explains turning points and practice" {
+test "help explains Go and trade, turning points and practice" {
   tab = open_quietly()
   tab.press("?")
-  expect text_of(tab, "dialog p strong") == "Go over my walk | Practice from here | Back to my walk"
+  expect text_of(tab, "dialog p strong") == "Go and trade | Go over my walk | Practice from here | Back to my walk"
+  expect text_of(tab, "dialog dt, dialog dd").contains("Go and trade | G")
 }
 
 test "every button without words shows its name to the keyboard, and nothing needs a mouse to read" {

@@ -40,7 +40,8 @@ kbd { padding: 0 .35em; border: 1px solid; background: none; color: inherit; fon
   .swap { font-size: 1rem }
   .advice, .swaps { font-size: .75rem }
   .next { font-size: .85rem }
-  .go { min-height: 2rem; margin-top: -.2rem }
+  .next ~ .rounding { font-size: .75rem }
+  .go { min-height: 2rem; margin-top: -.25rem }
 
   /* Under the buttons they could be off the screen, so they go over the harbor. */
   .cautions { position: fixed; top: 2.2rem; left: .5rem; max-width: calc(100vw - 1rem) }

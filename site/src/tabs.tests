@@ -53,12 +53,16 @@ pub fn finish_day(tab: BrowserTab, presses: [Int]) {
   }
 }
 
-// Opens the receipt of a finished walk at Browse, which is kept in the form that's been saved since
-// before there were turning points.
 pub fn at_receipt(day: Int, presses: [Int], browser: Str = "tab") -> BrowserTab {
+  come_back_to(day, presses, 40, browser: browser)
+}
+
+// Opens a walk at Browse that was left alongside this stop, or at the bell. It's kept in the form
+// that's been saved since before there were turning points.
+pub fn come_back_to(day: Int, presses: [Int], stop: Int, browser: Str = "tab") -> BrowserTab {
   tab = open_quietly(browser: browser)
-  stops = presses.map(stop => "{stop}").join(",")
-  progress = "\{\"traded_at\":[{stops}],\"stop\":40,\"is_alongside\":false}"
+  stops = presses.map(it => "{it}").join(",")
+  progress = "\{\"traded_at\":[{stops}],\"stop\":{stop},\"is_alongside\":{stop < 40}}"
   tab.store(:local, "walk/{day}", "\{\"progress\":{progress},\"pace\":\"browse\"}")
   tab.visit("/?day={day}")
   wait(1.5s)
