@@ -3,9 +3,10 @@ import ./game
 import ./market { Stop }
 
 // A paper has many of these, and the element with the id `visit-{stop}` tells them apart.
-pub view PracticeFrom(stop: Stop) {
+pub view PracticeFrom(stop: Stop, is_quiet: Bool = false) {
   <button
     class="practice-from small"
+    class.quiet={is_quiet}
     aria-describedby="visit-{stop}"
     disabled={game.is_too_soon}
     on.click={

@@ -111,7 +111,7 @@ test "a late click at the last stall can't start a practice, or drop one" {
 test "a double click on Practice from here doesn't drop the practice that it starts" {
   set_time_limit(120s)
   tab = at_receipt(12, List.filled_by(40, stop => stop))
-  tab.resize(1280, 800)
+  tab.resize(640, 360)
   practice_from(tab, 20)
   back = tab.bounding_box("Back to my walk")
   tab.click("Back to my walk")

@@ -2,7 +2,7 @@
   --ink: #33291f;
   --tone: #6d6152;
   container-type: inline-size;
-  width: min(100%, 42rem);
+  width: min(100%, 48rem);
   margin: auto;
   padding: 2rem clamp(.9rem, 4%, 2rem) 2.25rem;
   background: #fbf5e4;
@@ -31,7 +31,6 @@ svg { overflow: visible }
 
 ol { padding-left: 1.7rem; font-size: .925rem; font-variant-numeric: tabular-nums }
 li { margin: .2rem 0 }
-li:has(> :global(button)) { margin-bottom: .75rem }
 li::marker { color: var(--tone); font-weight: 700 }
 
 /* The torn edge would cut off a line that's too long, so a line wraps between its parts. */
@@ -41,13 +40,21 @@ li::marker { color: var(--tone); font-weight: 700 }
 .got { font-weight: 600 }
 .got :global(svg) { margin-right: .3em }
 
+/* Practice from here goes at the end of its trade's line, and below it only if there's no room. */
+ol .trade-line { display: inline }
+ol .changer { min-width: 6.4em }
+ol .sum { min-width: 10.6em; padding-right: .6em }
+li > :global(button) { float: right }
+li::after { content: ""; display: block; clear: right }
+
 .side-loop { display: flex; align-items: center; gap: .75rem; margin-top: .4rem; padding: .2rem .6rem; border-radius: 6px; background: #f1e8cf; font-size: .875rem }
 .side-loop svg { width: 4.5rem; flex: none }
 
 @keyframes unroll { from { opacity: 0; translate: 0 3rem } }
 
+@container (max-width: 43rem) { ol { font-size: .8rem } }
+
 @container (max-width: 33rem) {
   .loop { grid-template-columns: 1fr }
   .loop > svg { width: 10.5rem; margin: auto }
-  ol { font-size: .8rem }
 }

@@ -1,5 +1,5 @@
-import test_tabs { BrowserTab, css }
-import ./tabs { browse, finish_day, text_of, walk_on, windows_where }
+import test_tabs { BrowserTab, css, wait }
+import ./tabs { at_receipt, browse, finish_day, practice_from, text_of, walk_on, windows_where }
 
 with test_tabs
 
@@ -122,4 +122,37 @@ test "in any window, every figure of a long receipt is on the paper and clear of
   expect tab.count(css(".sum")) == 12 and tab.count(css(".side-loop")) == 2
   parts = ["html", ".tray", ".receipt", ".receipt li", ".trade-line > span", ".side-loop"]
   expect windows_where(tab, _ => parts.any(part => tab.overflows_horizontally(css(part)))) == []
+}
+
+test "each trade shares a line with its Practice from here, in a window of 1280 by 800" {
+  presses = each([4, 14][..], List.filled_by(40, stop => stop)[..])
+  tab = at_receipt(1, presses)
+  tab.resize(1280, 800)
+  for stop in presses {
+    button = tab.bounding_box(css("button[aria-describedby=visit-{stop}]"))
+    for part in tab.bounding_boxes(css("#visit-{stop} > span")) {
+      expect button.y < part.y + part.height / 2.0 < button.y + button.height
+      expect part.x + part.width <= button.x
+    }
+  }
+}
+
+test "in any window, Practice from here covers no figure, and can be pressed" {
+  set_time_limit(5m)
+  tab = at_receipt(1, [4, 14])
+  wrong = windows_where(tab, _ => {
+    figures = tab.bounding_boxes(css(".trade-line > span"))
+    is_clear = tab.bounding_boxes(css(".practice-from")).all(button => {
+      button.height >= 24.0 and not figures.any(figure => figure.overlaps(button))
+    })
+
+    practice_from(tab, 14)
+    has_opened = text_of(tab, ".purse, .terms h2") == "86 Embers | Nell offers"
+    wait(1s)
+    tab.click("Back to my walk")
+    wait(1.5s)
+    not (is_clear and has_opened)
+  })
+
+  expect wrong == []
 }
