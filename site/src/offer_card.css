@@ -32,7 +32,8 @@ h2 { font-size: 1.1rem; font-style: italic; color: var(--faint-chalk) }
 .caution { margin-top: .6rem; padding: .4rem .6rem; border-radius: 6px; background: #ffd9a0; color: #4a2500; font-size: .9rem; font-weight: 600 }
 kbd { padding: 0 .35em; border: 1px solid; background: none; color: inherit; font-size: .7rem; opacity: .7; box-shadow: none }
 
-@media (hover: none) and (pointer: coarse) { kbd { display: none } }
+/* Some phones say that they can hover, so this asks only whether there's a touch screen. */
+@media (any-pointer: coarse) { kbd { display: none } }
 
 @media (max-width: 1000px) and (orientation: portrait), (max-width: 600px), (max-height: 540px) {
   .offer { padding: .4rem .6rem .6rem }

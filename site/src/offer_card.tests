@@ -1,4 +1,4 @@
-import test_tabs { css, wait }
+import test_tabs { css, open_blank_tab, wait }
 import ./tabs {
   at_receipt, browse, is_in_view, open_quietly, practice_from, text_of, walk_on, windows_where,
 }
@@ -207,4 +207,18 @@ test "in any window, a practice opens with its mark, its advice and its buttons 
   })
 
   expect wrong == []
+}
+
+test "the buttons show their keys, except on a touch screen" {
+  has_touch_screen = each(false, true)
+  tab = open_blank_tab()
+  if has_touch_screen { tab.add_touch_screen() }
+  tab.visit("/")
+  tab.click("Turn sound off")
+  tab.click("Start")
+  wait(5s)
+  for button in [".go", ".trade", ".trade + button"] {
+    expect tab.is_visible(css(button))
+    expect tab.is_visible(css("{button} kbd")) == not has_touch_screen
+  }
 }
