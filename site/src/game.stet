@@ -178,6 +178,8 @@ pub fn hurry() {
 }
 
 pub fn pause() {
+  claim @walk.errand is none
+
   @walk.call_off_errand()
   if @phase == :walking { @phase = :paused }
 }

@@ -78,7 +78,8 @@ test "help pauses the walk" {
 test "help explains Go and trade, turning points and practice" {
   tab = open_quietly()
   tab.press("?")
-  expect text_of(tab, "dialog p strong") == "Go and trade | Go over my walk | Practice from here | Back to my walk"
+  expect text_of(tab, "dialog p strong")
+    == "Go and trade | Go over my walk | Practice from here | Back to my walk"
   expect text_of(tab, "dialog dt, dialog dd").contains("Go and trade | G")
 }
 

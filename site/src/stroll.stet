@@ -49,6 +49,21 @@ pub type Stroll {
   claim every method {
     if @is_alongside() and @market.offer() is some(offer) { old @market.offer() == offer }
   }
+  // An errand hurries to a stall that takes the purse, and passes none that does.
+  claim if @errand is some(it) {
+    @hurry_to == it.stop
+      and it.stop < closing_stop
+      and @market.takes_the_purse(it.stop)
+      and every stop in @market.stop..it.stop { not @market.takes_the_purse(stop) }
+  }
+  // It begins only alongside a stall, as the offer that's ahead there, and is never altered.
+  claim every method {
+    @errand is none
+      or @errand == old @errand
+      or (old @errand is none and old @is_alongside() and @errand == old @market.offer_ahead())
+  }
+  // Any trade ends it, so one press can't make two.
+  claim every method { @market.trades == old @market.trades or @errand is none }
 
 pub fn Stroll.new(news: [News]) -> Stroll {
   claim identical(result.market, Market(news)) and not result.is_alongside()
@@ -73,6 +88,7 @@ pub fn Stroll.is_waiting(self, pace: Pace) -> Bool {
 
 pub fn Stroll.advance(edit self, seconds: F64, pace: Pace) {
   claim @market.purse == old @market.purse and @market.trades == old @market.trades
+  claim @errand == old @errand
 
   // However long a frame takes, it moves on by one stop at most, to the start of the open ground.
   // No board changes within a stop.
@@ -106,6 +122,7 @@ fn Stroll.seconds_per_stop(self, pace: Pace) -> F64 {
 // Hurries to the next stall. From open ground that's the one just ahead, so it can't be missed.
 pub fn Stroll.hurry(edit self) {
   claim identical(@market, old @market)
+  claim if old @errand is not none { identical(self, old self) }
 
   if @errand is not none { return }
   @hurry_to = @market.stop + (if @is_alongside() { 1 } else { 0 })
@@ -129,6 +146,10 @@ pub fn Stroll.can_go(self) -> Bool {
 
 // Sets off to make the trade that the player was shown, provided that it's still the one ahead.
 pub fn Stroll.go(edit self, shown: Trade) {
+  spec sets_off = old @errand is none and old @is_alongside() and old @market.offer_ahead() == shown
+  claim if sets_off { @errand == shown } else { identical(self, old self) }
+  claim identical(@market, old @market) and identical(@stride, old @stride)
+
   if not @can_go() or @market.offer_ahead() != shown { return }
   @errand = shown
   @hurry_to = shown.stop
@@ -137,6 +158,20 @@ pub fn Stroll.go(edit self, shown: Trade) {
 // Ends the errand if the walker has come alongside its stall, and returns the trade if it's made.
 // A trade is only ever at the rate that was shown, so there's none if news has changed the board.
 pub fn Stroll.finish_errand(edit self) -> Exchange? {
+  spec is_there = old @errand?.stop == old @market.stop and old @is_alongside()
+  claim if is_there { @errand is none } else { identical(self, old self) }
+  claim (result is not none) == (is_there and old @market.offer() == old @errand?.exchange)
+  claim identical(@stride, old @stride) and @hurry_to == old @hurry_to
+
+  // The player never gets a stall, a rate or a purse other than those that they pressed for.
+  claim if result is some(made) {
+    old @errand == Trade { stop: @market.stop, exchange: made }
+      and @market.is_one_trade_after(old @market)
+      and @market.purse == made.received
+  } else {
+    identical(@market, old @market)
+  }
+
   planned = copy try @errand
   if @market.stop != planned.stop or not @is_alongside() { return none }
   if @press(planned.exchange) { return planned.exchange }
@@ -146,6 +181,8 @@ pub fn Stroll.finish_errand(edit self) -> Exchange? {
 }
 
 pub fn Stroll.call_off_errand(edit self) {
+  claim @errand is none and identical(@market, old @market)
+
   if @errand is none { return }
   @errand = none
   @hurry_to = -1
@@ -178,6 +215,16 @@ pub fn bring_back(news: [News], progress: Progress) -> Stroll? {
   if back.is_alongside() != progress.is_alongside { return none }
   if back.market.has_traded_here() and not back.is_alongside() { return none }
   back
+}
+
+// Whether its trades were made by hand or on errands, a walk has the same market. The receipt, the
+// turning points and the stars are all worked out from that.
+pub proof fn same_trades_same_market(one: Stroll, another: Stroll) {
+  require one.market.news == another.market.news and one.market.stop == another.market.stop
+  require trade_stops(one.market) == trade_stops(another.market)
+  claim if replay(one.market.news, trade_stops(one.market), one.market.stop) returns _ {
+    one.market == another.market
+  }
 }
 
 // The walk as it was on coming alongside the stall at `stop`, before any deal there.
