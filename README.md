@@ -54,8 +54,8 @@ The brief left these open:
 ### Go and trade
 
 - At a stall that doesn't deal in your coin, the card shows what the next one that does is offering
-  for your purse, with its rounding and its percentage. It warns if there's no way back to Suns after
-  that trade, unless it's already saying that there's none at all.
+  for your purse, with its rounding and its percentage. It warns if there's no way back to Suns
+  after that trade, unless it's already saying that there's none at all.
 - Go and trade works only alongside such a stall, and only if another deals in your coin before the
   bell. It works at every pace and in a practice, and is never there while you watch the old hand.
 - It hurries you to that stall, as Walk on does, and takes the offer. You're then alongside, at your
@@ -69,8 +69,8 @@ The brief left these open:
   made by hand.**
 - Any pause calls it off, hurry and all, and so does a reload or leaving the day. A change of pace
   doesn't.
-- Its button is never where Trade is, and Space presses it only if you tabbed to it at this stall. So
-  a late click or Space that was meant for Trade never sets it off.
+- Its button is never where Trade is, and Space presses it only if you tabbed to it at this stall.
+  So a late click or Space that was meant for Trade never sets it off.
 
 ### Keeping a walk
 
@@ -150,8 +150,20 @@ For any news and any presses:
 
 - An offer is the whole purse times the rate on the board alongside, rounded down by less than one
   coin. A purse is never empty.
-- A press trades exactly when you're alongside and the offer that it carries still stands. The purse
-  then becomes what that offer said. Otherwise nothing changes, and a second press can't trade back.
+- A press of Trade trades exactly when you're alongside and the offer that it carries still stands.
+  The purse then becomes what that offer said. Otherwise nothing changes, and a second press can't
+  trade back.
+- The offer ahead is what the next stall that deals in your coin would give for the whole purse, as
+  its board reads now. There's none at a stall that deals in it, or if no other does before the
+  bell.
+- Go and trade sets off exactly when you're alongside, aren't already on the way, and the offer that
+  it carries is the one ahead. On the way, another press or Walk on changes nothing.
+- It trades exactly if that very offer still stands when you're alongside the stall that it named,
+  and nowhere else. It's over once you're there, or after any trade, so it never makes two. A pause
+  calls it off. That the page checks for your arrival in every frame is only tested.
+- Two walks of a day that have traded at the same stalls have the same purse, boards and trades at
+  the same stop, whether they used Go and trade or not. That the page works out the receipt, the
+  turning points and the stars from those alone is only tested.
 - A trade takes 5% off the rate that was used, rounded down, and changes no other rate.
 - News reaches a stall 2 to 10 stops after it lands, by the stall's distance from the harbor. At
   that stop, if the stall deals in that currency, the changer takes the new price and chalks both
@@ -197,9 +209,9 @@ For any news and any presses:
   and not a practice. That it always knows which it's showing, and that a practice is saved apart
   from the walk, are only tested.
 
-The proofs stop at the rules' files, apart from those about late frames, Start over and what a
-practice leaves alone, which rely on Stet's experimental model of a page. They're about calls that
-return, and none says that a call can't panic.
+The proofs stop at the rules' files, apart from those about late frames, pausing, Start over and
+what a practice leaves alone, which rely on Stet's experimental model of a page. They're about calls
+that return, and none says that a call can't panic.
 
 That a day can be won is checked on every call: news is drawn until the old hand, playing by the
 rules, at least doubles the purse, and that result is proved to be the day's par.
@@ -213,6 +225,8 @@ rules, at least doubles the purse, and that result is proved to be the day's par
 - That the page gives the rules the right day's news, and records your result at the bell and never
   the old hand's.
 - How long each pace takes, changing pace, pausing, and watching or leaving the old hand.
+- How fast Go and trade goes, what the card says on the way, that a reload or leaving the day calls
+  it off, that it's never there for the old hand, and that no late click or Space sets it off.
 - That the warnings and the solid bargain marks are right, and that the old hand uses no news that
   hasn't landed, on a sample of days. The warnings suppose that the purse is large enough to trade,
   and test/every_day.stet checks that it always is, on every day and however badly it's played.
@@ -223,6 +237,9 @@ rules, at least doubles the purse, and that result is proved to be the day's par
 - That the offer, its buttons, a warning and a practice's mark and advice show without scrolling,
   and that the receipt, the turning points and the dialogs can be read, in 17 sizes of window from
   320 by 568 and 640 by 360 up. In a smaller one, Trade may have to be scrolled to.
+- The same for the offer ahead and Go and trade, and that Practice from here covers no figure. That
+  it shares its trade's line is checked at 1280 by 800, and the key hints on a simulated touch
+  screen.
 - That the page prints the right turning points, on seven walks, and that they match a plain model
   on random days and walks.
 - That a practice comes back as it was left, and that the real walk, the ledger and the last pace
@@ -238,9 +255,10 @@ rules, at least doubles the purse, and that result is proved to be the day's par
 ## The code
 
 It's all in site/src. The rules have no vars or views: coins, stalls, news, market, replay, stroll,
-receipt, outlook, old_hand, turning_points, days and ledger, which are best read in that order.
-game.stet has the game's state, kept.stet saves the walks and practices, focus.stet follows Tab,
-app.stet lays out the page, and square.stet puts the picture together.
+receipt, outlook, old_hand, turning_points, days and ledger, which are best read in that order. A
+press of Go and trade is an *errand* in stroll.stet. game.stet has the game's state, kept.stet saves
+the walks and practices, focus.stet follows Tab, app.stet lays out the page, and square.stet puts
+the picture together.
 
 The page uses Stet's look, icons, dialog, shortcuts and tooltips, and extra/data_table for the
 ledger. The receipt is numbered lists and not a data table, because its lines sit inside their loops
