@@ -146,75 +146,94 @@ The brief left these open:
 
 ## What's proved
 
-For any news and any presses:
+These hold for any news and any presses. The proofs are about the rules, so it's only tested that
+the page calls them with the right things and prints their answers. Saving and loading are only
+tested too.
+
+**Trading**
 
 - An offer is the whole purse times the rate on the board alongside, rounded down by less than one
   coin. A purse is never empty.
-- A press of Trade trades exactly when you're alongside and the offer that it carries still stands.
+- Trade goes through exactly when you're alongside and the offer that you pressed for still stands.
   The purse then becomes what that offer said. Otherwise nothing changes, and a second press can't
   trade back.
-- The offer ahead is what the next stall that deals in your coin would give for the whole purse, as
-  its board reads now. There's none at a stall that deals in it, or if no other does before the
-  bell.
-- Go and trade sets off exactly when you're alongside, aren't already on the way, and the offer that
-  it carries is the one ahead. On the way, another press or Walk on changes nothing.
-- It trades exactly if that very offer still stands when you're alongside the stall that it named,
-  and nowhere else. It's over once you're there, or after any trade, so it never makes two. A pause
-  calls it off. That the page checks for your arrival in every frame is only tested.
-- Two walks of a day that have traded at the same stalls have the same purse, boards and trades at
-  the same stop, whether they used Go and trade or not. That the page works out the receipt, the
-  turning points and the stars from those alone is only tested.
-- A trade takes 5% off the rate that was used, rounded down, and changes no other rate.
-- News reaches a stall 2 to 10 stops after it lands, by the stall's distance from the harbor. At
-  that stop, if the stall deals in that currency, the changer takes the new price and chalks both
-  lines at the fair rate less the cut. Walking changes no other board, and never the purse.
-- Those are the only ways in which a method of `Market`, or of `Stroll`, which the page calls,
-  changes a market, even a method that's added later. A plain function in those two files could go
-  around that, and the page replaces the whole walk to start afresh or to bring one back.
-- A walk that's brought back is one that the rules allow, with just the trades and the stop that
-  were kept. It has the same purse, boards, news and trades as the walk that they were taken from.
-  A real walk is refused only if it has a trade at a stall that the walker isn't yet alongside. That
-  this never happens, and the saving and loading themselves, are only tested.
-- Start over forgets a walk only if you agreed, or if the page found no trade to lose. That check is
-  only tested.
-- Every stop begins on open ground, and an offer never changes while it can be taken.
-- However late a frame comes, the page never carries the walker past a stall without a frame
-  alongside it. It advances once a frame at most, and by a tenth of a second at most.
+- Each stall has open ground before it, and its offer never changes while you're alongside and can
+  take it. How long the open ground lasts is only tested.
+- However slow the browser is, you're alongside each stall for at least one frame. A late frame
+  counts as a tenth of a second at most, and lost time is never made up.
 - Swapping there and back at one board's rates always loses.
-- The receipt's loops and its open stretch list every trade once, in order, and each trade pays what
-  the one before it left. Its total, which is worked out again from the opening purse and the rates,
-  is the final purse.
+
+**Boards and news**
+
+- After a trade, the rate that was used is 95% of what it was, rounded down. No other rate changes.
+- News reaches a stall 2 to 10 stalls' walk after it lands, by the stall's distance from the harbor.
+  If the stall deals in that currency, the changer then takes the new price, and chalks both lines
+  at the fair rate less the cut. Walking changes no other board, and never the purse.
+- Within a walk, nothing but a trade or news changes a board, and nothing but a trade changes the
+  purse. This covers every method of `Market` and `Stroll`, even one that's added later, but not a
+  plain function in their two files.
+- A rate's percentage compares it with the harbor's prices, to the nearest percent. Finding those
+  prices in the news is only tested.
+
+**Go and trade**
+
+- The offer ahead is what the next stall that deals in your coin would give for the whole purse, as
+  its board reads now. There's none at a stall that deals in your coin, or if no other does before
+  the bell.
+- You set off exactly when you're alongside, aren't already on the way, and pressed for the offer
+  that's ahead. On the way, another press or Walk on changes nothing, and a pause calls it off.
+- One press makes one trade at most, and only at the stall that it named. It trades exactly if the
+  same coins are still offered at the same rate when you get there. That the page notices your
+  arrival is only tested.
+- What the card says on the way isn't proved, and can be wrong: if a rate changes and then changes
+  back, the trade is made after the card has said that it won't be (see REVIEWS.md).
+- Two walks of a day that have come as far, and traded at the same stalls, have the same purse,
+  boards and trades, whether they used Go and trade or not. That the receipt, the turning points and
+  the stars depend on nothing else is only tested.
+
+**The receipt and the results**
+
+- The receipt lists every trade once, in order, and each trade pays what the one before it left. Its
+  total is the final purse.
 - Each loop runs from Suns to the next return to Suns, and has the figures of real trades. If you
   finish in Suns, the loops' gains and losses add up to your profit.
-- The side loops are all found, each once, with the figures of real trades. They never cross or pass
-  through Suns.
-- A rate's percentage is the nearest to how it compares with the harbor's prices. Finding those
-  prices in the news is only tested.
-- Recording a finish in Suns leaves that day's line with the most Suns and the most stars so far. It
-  never lowers or drops a result, or touches another day's. The day that's suggested is the first
-  without a star, if there is one.
-- On a numbered day, any profit in Suns earns a star, nothing less does, and matching the old hand
-  earns all three.
-- For any finished walk, par less the turning points' costs plus their gains is exactly the final
-  Suns, or 0 in another currency.
-- At each stall where you stood, there's a turning point just if there was an offer and you chose
-  otherwise than the old hand. It has that offer, your choice, and what the old hand finishes with
-  after each choice. The points are in order, and the marked one is the earliest of the greatest
-  costs. That the old hand chooses by landed news alone, and the trades that are shown with a point,
-  are only tested.
-- A walk that's rewound for a practice is alongside that stall, before any deal there, with the very
-  purse, boards, news and trades that you came to it with. The same trades from there lead to the
-  same market. That each button asks for its own stall is only tested.
-- The page keeps or forgets a day's walk, and records a result, only while it's showing a real walk
-  and not a practice. That it always knows which it's showing, and that a practice is saved apart
-  from the walk, are only tested.
+- Each return to another currency is listed once as a side loop, with the figures of real trades,
+  unless it passes through Suns or begins inside a side loop that has already closed. Side loops
+  never cross.
+- Any profit in Suns earns a star, nothing less does, and matching the old hand earns all three.
+- Recording a finish in Suns leaves that day's line of the ledger with the most Suns and the most
+  stars so far. It never lowers or drops a result, or touches another day's. That doesn't protect a
+  saved ledger that can't be read, which is started afresh.
+- The first day without a star is found correctly. Which day an address opens is only tested.
 
-The proofs stop at the rules' files, apart from those about late frames, pausing, Start over and
-what a practice leaves alone, which rely on Stet's experimental model of a page. They're about calls
-that return, and none says that a call can't panic.
+**Turning points**
 
-That a day can be won is checked on every call: news is drawn until the old hand, playing by the
-rules, at least doubles the purse, and that result is proved to be the day's par.
+- There's a turning point at every offer where you chose otherwise than the old hand, and nowhere
+  else. It has that offer, your choice, and what the old hand finishes with after each choice. The
+  trades that are shown with it, and that the old hand goes by landed news alone, are only tested.
+- The points are in order, and the marked one is the greatest cost, or the earliest on a tie.
+- For any finished walk, par less the costs plus the gains is exactly the final Suns, or 0 if you
+  finished in another currency.
+
+**Kept walks and practice**
+
+- A walk that's brought back is one that the rules allow. It's at the stall where you left it, with
+  the same purse, boards, news and trades.
+- A walk that was really played always comes back, unless it was kept with a trade at a stall that
+  you hadn't yet come alongside. That none is kept like that is only tested.
+- Start over forgets a walk only if you agreed, or if the page found no trade to lose. Finding the
+  trades is only tested.
+- A practice starts alongside its stall, before any deal there, with the very purse, boards, news
+  and trades that you came to it with. The same trades from there lead to the same purse and boards.
+- In a practice, the page never runs its code for keeping or forgetting the real walk, or for
+  recording a result. That it always knows it's in a practice, and that nothing else writes over the
+  walk or the ledger, are only tested.
+
+A day can always be won, but that's checked on every call: news is drawn until the old hand, playing
+by the rules, at least doubles the purse. That result is proved to be the day's par.
+
+No proof says that the game can't panic or hang. Those about late frames, pausing, Start over and
+what a practice leaves alone rely on Stet's experimental model of a page.
 
 ## What's only tested
 
