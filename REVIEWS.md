@@ -54,3 +54,63 @@ dialogs, double taps, two tabs, blocked storage and a damaged ledger. I found no
 - **One damaged line empties the ledger, with no notice.** I took a field out of one saved line and
   finished day 1. The ledger then had day 1 alone. The old text stays in storage as `ledger.unread`,
   where a player can't get at it. I found no way for the game itself to cause such damage.
+
+## 2027-01-09, a second look
+
+The code hasn't changed, so the bugs above are still open. I played the built page in Chromium,
+looking where that review didn't. On 12 days, at all 480 stops, every board's rates, percentages,
+solid marks and countdown matched a separate model, as did the warnings and who has yet to hear. I
+also tried Back and Forward, odd addresses and day numbers, sorting a ledger of 400 days, the sound's
+notes, high contrast, double taps in 12 sizes of window, and hurrying the old hand on a processor
+that was slowed 20 times. I found no wrong sum.
+
+### Bugs, worst first
+
+**1. The browser's Back button shows a day without its kept walk, and one press then erases it.**
+
+- Input: in one tab, open the game, and then open its plain address again, as from a bookmark.
+  Choose Browse, start day 1, and trade at Nell 1 and Nell 2, for 111 Suns. Press Back.
+- Right answer: that walk, paused. README.md says that "opening a day in any way brings its walk
+  back", and that only a day with no walk opens at its welcome.
+- What it did: it showed day 1's welcome. Start replaced the walk without asking, and a reload then
+  gave 100 Suns at Orla 1.
+- A finished walk can be lost too. Trade at Nell 1, walk on to Idris 1, open the plain address, and
+  finish there with 111 Suns. Back showed 86 Embers at Idris 1, and after Resume and walking on, the
+  receipt was gone for good. The ledger kept its line.
+- It's like the old tab above, but this player has only ever had one tab.
+
+**2. On a small phone, two warnings hide Resume, and leave only Start over.**
+
+- Input: on a touch screen of 320 by 568, on day 2 at Browse, trade at Orla 1 and walk on to Petra 4.
+  Press Go and trade, and pause at Kofi 4.
+- Right answer: Resume can be seen and tapped. A phone has no P key, and the ticket says that it
+  fits on a phone.
+- What it did: "No trade was made…" and "Careful!…" covered Resume, and a tap there did nothing. The
+  only button left in the pause was Start over. A reload gets out of it, and so does scrolling Resume
+  up past the warnings, but nothing says so.
+- It's the same at 375 by 553, and 40% of Resume is covered at 360 by 640. By my model, about 8,600
+  of the 9,999 days have a place where Go and trade leads to two warnings.
+
+**3. On a phone on its side, a practice opens with its offer and its advice out of sight.**
+
+- Input: on a touch screen of 667 by 375, finish day 1 with trades at Nell 1 and Nell 2. Go over my
+  walk is below the screen, so swipe the panel to its end and tap it. Tap the first Practice from
+  here, and Resume.
+- Right answer: the purse, Idris's offer and "The old hand would trade" show. README.md says that
+  the offer and a practice's advice show without scrolling, from 640 by 360 up.
+- What it did: the panel stayed scrolled. It showed Trade, ready to press, above the news, but no
+  purse, rate, rounding or advice until it was scrolled back by hand.
+- It's the same at 640 by 360 and 844 by 390. With just enough scrolling to show Go over my walk,
+  the offer shows, but the purse is still hidden at all three sizes.
+
+### For the owner to decide
+
+- **After watching the old hand to the bell, no button leads back to your receipt.** The choices are
+  Play this day, which replaces your finished walk without asking, and Watch the old hand. So
+  someone who watches to compare, and then wants to go over their own walk, has to reload or use the
+  ledger. It follows README.md. Should Back to my walk be there too?
+- **Back to my walk in an old tab drops a newer walk's practice.** Leave a practice of day 1 open. In
+  another tab, try the day again, finish, and practice from that walk. Back to my walk in the first
+  tab then erases the newer practice, which it never showed. README.md allows it.
+- **G and P do nothing on a Russian keyboard layout.** I sent the key events that it gives, "п" and
+  "з" from the G and P keys. Both have buttons, so nothing is out of reach.
