@@ -201,6 +201,68 @@ test "if the board is rechalked on the way, it stops there without trading, and 
   expect text_of(tab, ".purse, .caution") == "70 Embers"
 }
 
+// Presses G, and lists what the card says at each stall on the way, and then alongside.
+fn cards_on_the_way(tab: BrowserTab) -> List<Text> {
+  tab.press("g")
+  var cards = List<Text>()
+  for _ in 0..40 {
+    card = text_of(tab, ".clock span:last-child, .terms h2, .terms p.verdict, .caution")
+    if cards.last() != card { cards.push(card) }
+    wait(100ms)
+  }
+
+  cards
+}
+
+// On day 12, Tobit's rate for these Embers is about to go from 1.20 to 1.52, and then back.
+fn at_marit() -> BrowserTab {
+  tab = come_back_to(12, [4], 8)
+  tab.click("Resume")
+  tab
+}
+
+const tobit_has_rechalked =
+  "Going to Tobit | Tobit has rechalked, so you'll get there without trading."
+
+test "a rate that changes on the way and comes back makes no trade, as the card has said" {
+  tab = at_marit()
+  cards = cards_on_the_way(tab)
+  expect standing(tab) == "86 Embers | 27 stalls to the bell | Tobit offers"
+  expect cards[1..6]
+    == [31, 30, 29, 28, 27].map(left => "{left} stalls to the bell | {tobit_has_rechalked}")
+  expect text_of(tab, ".caution") == "No trade was made, since Tobit's rate changed on the way."
+  expect text_of(tab, ".rounding").starts_with("86 × 1.20 = ")
+  tab.click("Trade")
+  expect text_of(tab, ".purse, .caution") == "103 Ferns"
+}
+
+test "nor does one that comes back just as the walker gets there" {
+  tab = come_back_to(59, [5], 7)
+  tab.click("Resume")
+  offer = "122 Gulls → 76 Moons | 122 × 0.63 = 76.86, less 0.86 for rounding"
+  expect text_of(tab, ".swap, .rounding") == offer
+  tab.press("g")
+  wait(1m)
+  expect standing(tab) == "122 Gulls | 29 stalls to the bell | Bram offers"
+  expect text_of(tab, ".swap, .rounding") == offer
+}
+
+test "after a pause has called off a press that was spent, the walk goes on afresh" {
+  tab = at_marit()
+  tab.press("g")
+  expect becomes_true(3s, () => text_of(tab, ".terms h2, .verdict") == tobit_has_rechalked)
+  tab.click("Pause")
+  tab.click("Resume")
+  wait(2s)
+  walk_on(tab, 3)
+  expect standing(tab) == "86 Embers | 28 stalls to the bell | Passing Yusra"
+  (key, outcome) =
+    each(("g", "103 Ferns | Traded with Tobit"), ("right", "86 Embers | Tobit offers"))
+  tab.press(key)
+  wait(2s)
+  expect text_of(tab, ".purse, .terms h2, .caution") == outcome
+}
+
 test "a click or a Space that's too late for Trade doesn't set it off, however late" {
   set_time_limit(120s)
   tab = open_quietly()
