@@ -54,6 +54,7 @@ tested claim @walk.errand is none or (@phase == :walking and not @is_watching)
 pub live market = @walk.market
 pub live is_alongside = @walk.is_alongside()
 pub live errand = @walk.errand
+pub live is_errand_spent = @walk.is_errand_spent()
 pub live missed = @walk.missed
 
 pub live can_trade =

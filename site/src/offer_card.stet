@@ -99,10 +99,10 @@ view OnTheWay(market: Market, errand: Trade) {
     <h2>"Going to {changer}"</h2>
     <GoButton ahead={errand}/>
   </div>
-  if market.offer_at(errand.stop) == errand.exchange {
-    <OfferAhead market={market} ahead={errand}/>
-  } else {
+  if game.is_errand_spent {
     <p class="verdict">"{changer} has rechalked, so you'll get there without trading."</p>
+  } else {
+    <OfferAhead market={market} ahead={errand}/>
   }
 }
 

@@ -64,6 +64,10 @@ pub type Stroll {
   }
   // Any trade ends it, so one press can't make two.
   claim every method { @market.trades == old @market.trades or @errand is none }
+  // Once the card has said that it won't trade, it says so for as long as the errand lasts.
+  claim every method {
+    if old @is_errand_spent() and @errand is not none { @is_errand_spent() }
+  }
 
 pub fn Stroll.new(news: [News]) -> Stroll {
   claim identical(result.market, Market(news)) and not result.is_alongside()
@@ -155,6 +159,11 @@ pub fn Stroll.go(edit self, shown: Trade) {
   @hurry_to = shown.stop
 }
 
+// Whether the errand will end without a trade. The card says so just when this is true.
+pub fn Stroll.is_errand_spent(self) -> Bool {
+  @errand is some(it) and @market.offer_at(it.stop) != it.exchange
+}
+
 // Ends the errand if the walker has come alongside its stall, and returns the trade if it's made.
 // A trade is only ever at the rate that was shown, so there's none if news has changed the board.
 pub fn Stroll.finish_errand(edit self) -> Exchange? {
@@ -162,6 +171,9 @@ pub fn Stroll.finish_errand(edit self) -> Exchange? {
   claim if is_there { @errand is none } else { identical(self, old self) }
   claim (result is not none) == (is_there and old @market.offer() == old @errand?.exchange)
   claim identical(@stride, old @stride) and @hurry_to == old @hurry_to
+
+  // The card's word is kept.
+  claim if old @is_errand_spent() { result is none }
 
   // The player never gets a stall, a rate or a purse other than those that they pressed for.
   claim if result is some(made) {
