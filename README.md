@@ -61,10 +61,13 @@ The brief left these open:
 - It hurries you to that stall, as Walk on does, and takes the offer. You're then alongside, at your
   usual pace. On the way the card says where you're going, and neither it nor Walk on does anything.
 - **One press makes one trade at most, and only at the stall that it named.**
-- **It takes only the offer that was showing at the press,** by rule 1. If news has changed that
-  rate when you get there, even for the better, there's no trade. You're alongside the new offer,
-  which you can take by hand, and the card says why. It also says beforehand if a runner who's
-  already out will get there first.
+- **It takes only the offer that was showing at the press,** by rule 1. Once that board has shown
+  another rate for your coin on the way, the press is spent, even if the rate is better or comes
+  back. You still hurry there, and are alongside an offer that you can take by hand. The card then
+  says that the rate changed on the way. It also says beforehand if a runner who's already out will
+  get there first.
+- **Once the card has said that you'll get there without trading, that press never trades,** and the
+  card says so until you arrive. A later press starts afresh.
 - **A walk that uses it has the same receipt, turning points and stars as one with the same trades
   made by hand.**
 - Any pause calls it off, hurry and all, and so does a reload or leaving the day. A change of pace
@@ -182,11 +185,11 @@ tested too.
   the bell.
 - You set off exactly when you're alongside, aren't already on the way, and pressed for the offer
   that's ahead. On the way, another press or Walk on changes nothing, and a pause calls it off.
-- One press makes one trade at most, and only at the stall that it named. It trades exactly if the
-  same coins are still offered at the same rate when you get there. That the page notices your
-  arrival is only tested.
-- What the card says on the way isn't proved, and can be wrong: if a rate changes and then changes
-  back, the trade is made after the card has said that it won't be (see REVIEWS.md).
+- One press makes one trade at most, and only at the stall that it named. It trades exactly if it
+  isn't spent, and the same coins are still offered at the same rate when you get there. That the
+  page notices your arrival is only tested.
+- A press starts unspent, and is spent exactly when its board shows another offer for your purse on
+  the way. It then stays spent, and never trades. That the card says so just then is only tested.
 - Two walks of a day that have come as far, and traded at the same stalls, have the same purse,
   boards and trades, whether they used Go and trade or not. That the receipt, the turning points and
   the stars depend on nothing else is only tested.

@@ -196,7 +196,7 @@ test "if the board is rechalked on the way, it stops there without trading, and 
   )
   wait(1m)
   expect standing(tab) == "78 Moons | 33 stalls to the bell | Kofi offers"
-  expect text_of(tab, ".caution") == "No trade was made, since Kofi's rate has changed."
+  expect text_of(tab, ".caution") == "No trade was made, since Kofi's rate changed on the way."
   tab.press("space")
   expect text_of(tab, ".purse, .caution") == "70 Embers"
 }

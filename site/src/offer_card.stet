@@ -65,7 +65,7 @@ pub view OfferCard() {
     </div>
     <div class="cautions" role="status">
       if game.missed?.stop == @market.stop and not @market.has_traded_here() {
-        <p class="caution">"No trade was made, since {@changer}'s rate has changed."</p>
+        <p class="caution">"No trade was made, since {@changer}'s rate changed on the way."</p>
       }
       if not game.is_watching and outlook.warning(@market) is some(warning) {
         <p class="caution">{warning.words}</p>

@@ -33,7 +33,9 @@ pub type Stroll {
   hurry_to: Int = -1,
   // The trade that Go and trade is on its way to make, just as it was shown at the press.
   pub readonly errand: Trade? = none,
-  // The latest errand whose offer had changed when the walker got there.
+  // Whether that stall's board has shown any other rate for the purse since the press.
+  has_rate_changed: Bool = false,
+  // The latest errand that got to its stall and made no trade.
   pub readonly missed: Trade? = none,
 }
   // Even a walk that was brought back is one that the rules allow.
@@ -64,6 +66,10 @@ pub type Stroll {
   }
   // Any trade ends it, so one press can't make two.
   claim every method { @market.trades == old @market.trades or @errand is none }
+  // Until it's spent, its offer is the one on that stall's board.
+  claim if @errand is some(it) {
+    @is_errand_spent() or @market.offer_at(it.stop) == it.exchange
+  }
   // Once the card has said that it won't trade, it says so for as long as the errand lasts.
   claim every method {
     if old @is_errand_spent() and @errand is not none { @is_errand_spent() }
@@ -94,6 +100,11 @@ pub fn Stroll.advance(edit self, seconds: F64, pace: Pace) {
   claim @market.purse == old @market.purse and @market.trades == old @market.trades
   claim @errand == old @errand
 
+  // An errand is spent by another rate on its board, and by nothing else.
+  claim if @errand is some(it) {
+    @is_errand_spent() == (old @is_errand_spent() or @market.offer_at(it.stop) != it.exchange)
+  }
+
   // However long a frame takes, it moves on by one stop at most, to the start of the open ground.
   // No board changes within a stop.
   claim identical(@market, old @market)
@@ -115,6 +126,7 @@ pub fn Stroll.advance(edit self, seconds: F64, pace: Pace) {
   if @stride >= 1.0 {
     @market.walk_on()
     @stride = 0.0
+    if @errand is some(it) and @market.offer_at(it.stop) != it.exchange { @has_rate_changed = true }
   }
 }
 
@@ -151,25 +163,30 @@ pub fn Stroll.can_go(self) -> Bool {
 // Sets off to make the trade that the player was shown, provided that it's still the one ahead.
 pub fn Stroll.go(edit self, shown: Trade) {
   spec sets_off = old @errand is none and old @is_alongside() and old @market.offer_ahead() == shown
-  claim if sets_off { @errand == shown } else { identical(self, old self) }
+  claim if sets_off {
+    @errand == shown and not @is_errand_spent()
+  } else {
+    identical(self, old self)
+  }
+
   claim identical(@market, old @market) and identical(@stride, old @stride)
 
   if not @can_go() or @market.offer_ahead() != shown { return }
   @errand = shown
+  @has_rate_changed = false
   @hurry_to = shown.stop
 }
 
 // Whether the errand will end without a trade. The card says so just when this is true.
-pub fn Stroll.is_errand_spent(self) -> Bool {
-  @errand is some(it) and @market.offer_at(it.stop) != it.exchange
-}
+pub fn Stroll.is_errand_spent(self) -> Bool { @errand is not none and @has_rate_changed }
 
 // Ends the errand if the walker has come alongside its stall, and returns the trade if it's made.
-// A trade is only ever at the rate that was shown, so there's none if news has changed the board.
+// There's none if the rate changed on the way, even if it has changed back.
 pub fn Stroll.finish_errand(edit self) -> Exchange? {
   spec is_there = old @errand?.stop == old @market.stop and old @is_alongside()
   claim if is_there { @errand is none } else { identical(self, old self) }
-  claim (result is not none) == (is_there and old @market.offer() == old @errand?.exchange)
+  claim (result is not none)
+    == (is_there and not old @is_errand_spent() and old @market.offer() == old @errand?.exchange)
   claim identical(@stride, old @stride) and @hurry_to == old @hurry_to
 
   // The card's word is kept.
@@ -186,7 +203,7 @@ pub fn Stroll.finish_errand(edit self) -> Exchange? {
 
   planned = copy try @errand
   if @market.stop != planned.stop or not @is_alongside() { return none }
-  if @press(planned.exchange) { return planned.exchange }
+  if not @is_errand_spent() and @press(planned.exchange) { return planned.exchange }
   @errand = none
   @missed = planned
   none

@@ -189,6 +189,23 @@ test "an errand makes no trade at a rate that has changed, for better or for wor
   expect walk.market.offer()?.received.coins == coins
 }
 
+test "an errand makes no trade at a rate that has changed and come back" {
+  // Nell hears of a fall at stop 12, and at stop 13 that it's over.
+  fall = News { lands: 2, currency: :ember, was: 112, worth: 90 }
+  var walk = standing([fall, News { ..fall, lands: 3, was: 90, worth: 112 }], [], 11)
+  walk.obey(:go)
+  walk.run(60.0, :browse)
+  expect walk.progress() == Progress { traded_at: [], stop: 14, is_alongside: true }
+  expect walk.errand is none and walk.missed?.exchange == walk.market.offer()
+}
+
+test "an errand still trades if the board is rechalked with the same rate" {
+  var walk = standing([News { lands: 2, currency: :ember, was: 112, worth: 112 }], [], 11)
+  walk.obey(:go)
+  walk.run(60.0, :browse)
+  expect walk.progress() == Progress { traded_at: [14], stop: 14, is_alongside: true }
+}
+
 test "calling off an errand ends its hurry, but leaves that of a plain Walk on" {
   (press, reached) = each((Press.go, 1), (Press.walk_on, 2))
   var walk = standing([], [], 1)
@@ -203,19 +220,26 @@ test "after any presses, each errand has made at most the trade that it named, a
   presses: [Press; 300],
 ) {
   news = Day(number).news
-  var walk = Stroll(news), named: Trade? = none
+  var walk = Stroll(news), named: Trade? = none, pressed_at = 0
   for press in presses {
     before = copy walk
     walk.obey(press)
     if press == :go and named is none and before.is_alongside() {
       named = before.market.offer_ahead()
+      pressed_at = before.market.stop
     }
 
     if press == :pause { named = none }
     made = walk.market.trades[before.market.trades.size..]
     if named is some(it) and (walk.market.stop, walk.is_alongside()) >= (it.stop, true) {
-      by_hand = played(news, trade_stops(before.market).map(stop => Int(stop)), until: it.stop)
-      expect made == if by_hand.offer() == it.exchange { [it][..] } else { [] }
+      traded_at = trade_stops(before.market).map(stop => Int(stop))
+      var has_held = true
+      for stop in pressed_at..=it.stop {
+        board = played(news, traded_at, until: stop).board_at(it.stop)
+        if board.quote(it.exchange.paid.currency)?.rate != it.exchange.rate { has_held = false }
+      }
+
+      expect made == if has_held { [it][..] } else { [] }
       expect walk.market.stop == it.stop
       named = none
     } else if press != :trade {
