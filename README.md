@@ -80,8 +80,9 @@ The brief left these open:
 - The browser keeps your latest walk of each day, up to the last trade made and the last stall
   reached. A walk that's brought back is the walk that you left: the same presses from there on give
   the same purse and the same receipt.
-- Opening a day in any way brings its walk back: paused if it's unfinished, and otherwise as its
-  receipt. A day with no walk opens at its welcome.
+- **Opening a day in any way, Back and Forward included, brings back the walk or practice that's now
+  kept:** paused if it's unfinished, and otherwise as its receipt. A day with no walk opens at its
+  welcome. Back and Forward close any dialog.
 - If you left alongside a stall, you come back with all of that stall's time. If you left on the
   open ground before it, you come back at the start of that. A Walk on that hadn't yet left its
   stall has to be pressed again.
@@ -100,7 +101,8 @@ The brief left these open:
 - If a kept walk can't be read, or couldn't have been played by the rules, that day opens at its
   welcome, and nothing else is harmed.
 - If the browser can't save, the game says so and plays on. Your walks then last until a reload,
-  which brings back what was last saved.
+  which brings back what was last saved. They outlast Back and Forward if the browser has kept the
+  page, and no later walk of that day has been saved.
 
 ### Turning points
 
@@ -270,6 +272,7 @@ what a practice leaves alone rely on Stet's experimental model of a page.
 - That each move is saved, and that every day opens as it was left after random play, watching and
   visits to other days. Also the pace that comes back, two tabs, damaged walks, full storage, and
   which day an address opens.
+- That a day opens as it was left after random visits, Back and Forward, in Chromium.
 - That Space does just what Enter does on each button that Tab reaches, and otherwise trades, after
   random clicks, Tabs and keys.
 - Saving the ledger, the other keys, and the wait after the bell. No test listens to the sound.

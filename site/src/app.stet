@@ -1,3 +1,4 @@
+import browser
 import icons { Icon }
 import widgets/dialog
 import widgets/shortcuts
@@ -80,6 +81,19 @@ action ask_to_start_over() {
   }
 
   game.start_over()
+}
+
+// Back and Forward needn't load the page. They may wake it as it was left, however much has been
+// played since, or change only its address.
+task follow_the_history {
+  window.on_pageshow(event => if event.persisted { come_back() })
+  window.on_popstate(_ => come_back())
+}
+
+fn come_back() {
+  ask_to_start_over.stop()
+  @sheet = none
+  game.open_afresh()
 }
 
 view Page() {

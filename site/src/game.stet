@@ -22,7 +22,7 @@ type Mode = real | watching | practicing(Practice)
 pub live ledger = storage.slot("ledger", Ledger {})
 live last_pace = storage.slot("pace", Pace.stroll, shows_notice: false)
 
-pub var day = Day(day_in_address() else kept.day_to_finish() else @ledger.value.first_day_to_win())
+pub var day = Day(day_to_open())
 pub var walk = Stroll(@day.news)
 pub var phase = Phase.welcome
 
@@ -64,7 +64,19 @@ pub live can_go = @phase == :walking and not @is_watching and @walk.can_go()
 
 fn day_in_address() -> DayNumber? { DayNumber.of(try router.query("day")?.to_int()) }
 
+fn day_to_open() -> DayNumber {
+  day_in_address() else kept.day_to_finish() else @ledger.value.first_day_to_win()
+}
+
 task show_first_day { show_day() }
+
+// Opens the address's day as a newly loaded page would, from all that's kept by now.
+pub fn open_afresh() {
+  kept.drop_outdated()
+  @last_pace.read_again()
+  @real_pace = @last_pace.value
+  open_day(day_to_open())
+}
 
 pub fn open_day(number: DayNumber) {
   @day = Day(number)

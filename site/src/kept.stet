@@ -22,16 +22,25 @@ pub data Left { walk: Stroll, pace: Pace, began: Int }
 
 pub fn Left.origin(self) -> Origin { Origin { began: @began, progress: @walk.progress() } }
 
+data Unsaved { text: Text, in_place_of: Text? }
+
 // What the browser refused to save, by its key. It can still be brought back until a reload.
-var unsaved = Map<Text, Text>()
+var unsaved = Map<Text, Unsaved>()
 
 pub live has_failed = not @unsaved.is_empty()
 
-fn load(key: Str) -> Text? { @unsaved.get(key) else try Storage.get(:local, key) }
+fn load(key: Str) -> Text? { @unsaved.get(key)?.text else try Storage.get(:local, key) }
 
 fn save(key: Str, text: Str) {
-  if Storage.set(:local, key, text) { _ = @unsaved.swap_remove(key) } else { @unsaved[key] = text }
+  if Storage.set(:local, key, text) {
+    _ = @unsaved.swap_remove(key)
+  } else {
+    @unsaved[key] = Unsaved { text, in_place_of: Storage.get(:local, key) }
+  }
 }
+
+// What another page has saved since is the later move, so it's the one that's kept.
+pub fn drop_outdated() { @unsaved.retain((key, it) => Storage.get(:local, key) == it.in_place_of) }
 
 fn erase(key: Str) {
   _ = @unsaved.swap_remove(key)
