@@ -1,9 +1,19 @@
 // Steps that the page tests share.
-import test_tabs { BoundingBox, BrowserTab, css, open_tab, role, wait }
+import test_tabs { BoundingBox, BrowserTab, css, open_blank_tab, open_tab, role, wait }
 
 // Sound would move a test to Chromium, where a whole day takes half a minute.
 pub fn open_quietly(address: Str = "/", browser: Str = "tab") -> BrowserTab {
   tab = open_tab(address, browser: browser)
+  if tab.is_visible("Turn sound off") { tab.click("Turn sound off") }
+  tab.set_frame_rate(10)
+  tab
+}
+
+pub fn open_in_window(width: Int, height: Int, has_touch_screen: Bool = true) -> BrowserTab {
+  tab = open_blank_tab()
+  if has_touch_screen { tab.add_touch_screen() }
+  tab.resize(width, height)
+  tab.visit("/")
   if tab.is_visible("Turn sound off") { tab.click("Turn sound off") }
   tab.set_frame_rate(10)
   tab
@@ -57,16 +67,20 @@ pub fn at_receipt(day: Int, presses: [Int], browser: Str = "tab") -> BrowserTab 
   come_back_to(day, presses, 40, browser: browser)
 }
 
-// Opens a walk at Browse that was left alongside this stop, or at the bell. It's kept in the form
-// that's been saved since before there were turning points.
 pub fn come_back_to(day: Int, presses: [Int], stop: Int, browser: Str = "tab") -> BrowserTab {
   tab = open_quietly(browser: browser)
+  open_walk(tab, day, presses, stop)
+  tab
+}
+
+// Opens a walk at Browse that was left alongside this stop, or at the bell. It's kept in the form
+// that's been saved since before there were turning points.
+pub fn open_walk(tab: BrowserTab, day: Int, presses: [Int], stop: Int) {
   stops = presses.map(it => "{it}").join(",")
   progress = "\{\"traded_at\":[{stops}],\"stop\":{stop},\"is_alongside\":{stop < 40}}"
   tab.store(:local, "walk/{day}", "\{\"progress\":{progress},\"pace\":\"browse\"}")
   tab.visit("/?day={day}")
   wait(1.5s)
-  tab
 }
 
 // Presses Practice from here for this stop, on the receipt or among the turning points.
@@ -98,8 +112,12 @@ const windows: List<(Int, Int)> = [
 pub fn windows_where(tab: BrowserTab, is_wrong: fn(BoundingBox) -> Bool) -> List<(Int, Int)> {
   windows.filter(((width, height)) => {
     tab.resize(width, height)
-    is_wrong(BoundingBox { x: 0.0, y: 0.0, width: F64(width), height: F64(height) })
+    is_wrong(window_of(width, height))
   })
+}
+
+pub fn window_of(width: Int, height: Int) -> BoundingBox {
+  BoundingBox { x: 0.0, y: 0.0, width: F64(width), height: F64(height) }
 }
 
 // Whether all that matches the selector lies wholly within the frame.
