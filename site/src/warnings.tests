@@ -1,6 +1,8 @@
 // Where the card's warnings go.
-import test_tabs { BrowserTab, css, wait }
-import ./tabs { is_in_view, open_in_window, open_walk, text_of, window_of }
+import test_tabs { BoundingBox, BrowserTab, css, wait }
+import ./tabs {
+  is_in_view, open_in_window, open_walk, practice_from, text_of, walk_on, window_of, windows_where,
+}
 
 with test_tabs
 
@@ -40,4 +42,41 @@ test "on a small phone on its side, a warning leaves the purse to be read" {
     == "78 Moons | Careful! There's no way back to Suns after that trade."
   expect is_in_view(tab, ".caution, .purse", window_of(width, height))
   expect not is_covered(tab, ".purse")
+}
+
+// Whether every warning and all that's needed to play are in the window, with no warning on top.
+fn is_all_clear(tab: BrowserTab, window: BoundingBox) -> Bool {
+  needed = "header button, .paused, .practice-mark, .purse, .terms, .buttons"
+  warnings = tab.bounding_boxes(css(".caution"))
+  is_in_view(tab, ".caution, {needed}", window)
+    and not is_covered(tab, "button, {needed}")
+    and warnings.all(one => warnings.count(other => one.overlaps(other)) == 1)
+}
+
+test "in any window, every warning shows and covers nothing that's needed, paused or not" {
+  set_time_limit(5m)
+  (has_touch_screen, is_practice) = (each(true, false), each(false, true))
+  tab = open_in_window(1280, 800, has_touch_screen: has_touch_screen)
+  if is_practice {
+    open_walk(tab, 2, [0, 31], 40)
+    practice_from(tab, 31)
+    tab.click("Resume")
+    walk_on(tab, 5)
+  } else {
+    open_walk(tab, 2, [0], 36)
+    tab.click("Resume")
+  }
+
+  // These lead to each of the five warnings, and to the only two that can come together.
+  var wrong = List<(Text, Int, Int)>()
+  for (key, count) in [("", 1), ("g", 2), ("p", 2), ("p right", 1), ("right", 1)] {
+    for it in key.words() { tab.press(it) }
+    wait(2s)
+    expect tab.count(css(".caution")) == count
+    for (width, height) in windows_where(tab, window => not is_all_clear(tab, window)) {
+      wrong.push((key, width, height))
+    }
+  }
+
+  expect wrong == []
 }
