@@ -51,6 +51,15 @@ The brief left these open:
   never the old hand's.
 - A numbered day's news and par never change, since links and saved results rely on them.
 
+### What stays in view
+
+These hold in any window from 320 by 568 or 640 by 360 up. In a smaller one, you may have to scroll.
+
+- **Unless you scroll away during the walk, you can see your purse, the offer and its rounding
+  whenever you can trade, and reach Resume whenever you're paused.**
+- Every warning can be read, and none covers a button, the purse or the offer. Where there's no room
+  under Trade they go over the harbor, and follow a scroll only as far as the square goes.
+
 ### Go and trade
 
 - At a stall that doesn't deal in your coin, the card shows what the next one that does is offering
@@ -259,8 +268,8 @@ what a practice leaves alone rely on Stet's experimental model of a page.
   checks all 9,999 days in native code, and page tests check six pars in the browser's.
 - That no number in a loop's drawing hides another, for every loop that the stalls allow.
 - That the offer, its buttons, a warning and a practice's mark and advice show without scrolling,
-  and that the receipt, the turning points and the dialogs can be read, in 17 sizes of window from
-  320 by 568 and 640 by 360 up. In a smaller one, Trade may have to be scrolled to.
+  and that the receipt, the turning points and the dialogs can be read, in 24 sizes of window. In
+  those, no warning covers anything that's needed, paused or not, by touch or by mouse.
 - The same for the offer ahead and Go and trade, and that Practice from here covers no figure. That
   it shares its trade's line is checked at 1280 by 800, and the key hints on a simulated touch
   screen.

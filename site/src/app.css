@@ -1,4 +1,5 @@
 main {
+  position: relative;
   display: grid;
   grid-template: "stage header" auto "stage panel" minmax(0, 1fr) / minmax(0, 1fr) 23.5rem;
   height: 100dvh;
@@ -23,7 +24,7 @@ h1 { margin-right: auto; font-size: 1.25rem; font-style: italic }
 .pace-hint { margin: auto 0 -.6rem; color: var(--faint-chalk); font-size: .8rem }
 
 /* In these windows a warning goes over the harbor, so the mark moves out of its way. */
-@media (max-width: 1000px) and (orientation: portrait), (max-width: 600px), (max-height: 540px) {
+@media (max-width: 1000px) and (orientation: portrait), (max-width: 600px), (max-height: 540px), (max-width: 1000px) and (max-height: 640px) {
   .practice-mark { inset: auto auto .2rem .3rem; font-size: .75rem }
 }
 
@@ -38,7 +39,10 @@ h1 { margin-right: auto; font-size: 1.25rem; font-style: italic }
 @media (max-width: 1000px) and (orientation: portrait), (max-width: 600px) {
   main { grid-template: "header" auto "stage" auto "panel" 1fr / minmax(0, 1fr); height: auto; min-height: 100dvh }
   header { padding: .25rem .25rem .25rem .75rem }
-  .stage > :global(svg) { max-height: clamp(12rem, 100dvh - 24.5rem, 52dvh) }
+  .stage > :global(svg) { max-height: clamp(11rem, 100dvh - 24.5rem, 52dvh) }
+
+  /* In one row, a pause fits between two warnings and a practice's mark. */
+  .paused { top: max(57%, 7.75rem); grid-auto-flow: column; width: max-content; padding: .35rem }
   .panel { gap: .5rem; width: min(100%, 32rem); margin: 0 auto; padding: .5rem .75rem 1rem; overflow: visible }
   .pace-hint { margin-bottom: 0; padding-top: .5rem }
 

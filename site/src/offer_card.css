@@ -43,8 +43,15 @@ kbd { padding: 0 .35em; border: 1px solid; background: none; color: inherit; fon
   .next { font-size: .85rem }
   .next ~ .rounding { font-size: .75rem }
   .go { min-height: 2rem; margin-top: -.25rem }
-
-  /* Under the buttons they could be off the screen, so they go over the harbor. */
-  .cautions { position: fixed; top: 2.2rem; left: .5rem; max-width: calc(100vw - 1rem) }
   .time-left { margin: .3rem 0 .4rem }
+}
+
+/* Under the buttons the warnings could be off the screen, so they go over the harbor. They keep to
+   the stage's cell of the page's grid, where only a pause has buttons, so the rest of the time they
+   can follow a scroll. */
+@media (max-width: 1000px) and (orientation: portrait), (max-width: 600px), (max-height: 540px), (max-width: 1000px) and (max-height: 640px) {
+  .room-for-cautions { position: absolute; grid-area: stage; inset: 0 .25rem 1.5rem; pointer-events: none }
+  .cautions { display: grid; width: fit-content }
+  .follows { position: sticky; top: 0 }
+  .caution { margin-top: .25rem; padding: .25rem .5rem; font-size: .85rem; line-height: 1.2; pointer-events: auto }
 }

@@ -63,13 +63,15 @@ pub view OfferCard() {
         <kbd aria-hidden="true">"→"</kbd>
       </button>
     </div>
-    <div class="cautions" role="status">
-      if game.missed?.stop == @market.stop and not @market.has_traded_here() {
-        <p class="caution">"No trade was made, since {@changer}'s rate changed on the way."</p>
-      }
-      if not game.is_watching and outlook.warning(@market) is some(warning) {
-        <p class="caution">{warning.words}</p>
-      }
+    <div class="room-for-cautions">
+      <div class="cautions" class.follows={game.phase == :walking} role="status">
+        if game.missed?.stop == @market.stop and not @market.has_traded_here() {
+          <p class="caution">"No trade was made, since {@changer}'s rate changed on the way."</p>
+        }
+        if not game.is_watching and outlook.warning(@market) is some(warning) {
+          <p class="caution">{warning.words}</p>
+        }
+      </div>
     </div>
   </section>
 }

@@ -80,3 +80,15 @@ test "in any window, every warning shows and covers nothing that's needed, pause
 
   expect wrong == []
 }
+
+test "on an upright phone, a warning follows a scroll as far as the square goes, and no further" {
+  tab = open_in_window(320, 568)
+  open_walk(tab, 1, [0], 36)
+  tab.tap("Resume")
+  for is_shown in [true, false] {
+    tab.scroll_by(css(".terms"), 0.0, 130.0)
+    wait(1s)
+    expect is_in_view(tab, ".caution", window_of(320, 568)) == is_shown
+    expect not is_covered(tab, "button, .purse, .terms")
+  }
+}
