@@ -92,3 +92,23 @@ test "on an upright phone, a warning follows a scroll as far as the square goes,
     expect not is_covered(tab, "button, .purse, .terms")
   }
 }
+
+test "a result or a setting that can't be saved is told of in the panel, and not on top of Trade" {
+  tab = open_in_window(320, 568)
+  open_walk(tab, 1, [4, 14], 39)
+  tab.tap("Resume")
+  tab.set_storage_full(true)
+  if each(false, true) {
+    tab.tap("Turn sound on")
+  } else {
+    walk_on(tab, 1)
+    wait(1s)
+    tab.set_storage_full(false)
+    tab.tap("Try this day again")
+    wait(2s)
+  }
+
+  expect not tab.bounding_box(css("[role=alert]")).overlaps(tab.bounding_box(css(".offer")))
+  expect text_of(tab, "[role=alert]")
+    == "This browser can't save, so a reload would lose your latest moves."
+}
