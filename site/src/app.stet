@@ -137,7 +137,8 @@ view Page() {
           <NewsList market={game.market}/>
         }
       }
-      if kept.has_failed {
+      // Stet's own notice would lie on top of Trade, so the slots leave it to this.
+      if kept.has_failed or game.ledger.has_failed or sound.setting.has_failed {
         <p class="unsaved" role="alert">
           "This browser can't save, so a reload would lose your latest moves."
         </p>

@@ -19,7 +19,7 @@ pub data Practice { origin: Origin, real_purse: Purse, pace: Pace }
 // The walk that's showing is the player's real one, the old hand's, or a practice.
 type Mode = real | watching | practicing(Practice)
 
-pub live ledger = storage.slot("ledger", Ledger {})
+pub live ledger = storage.slot("ledger", Ledger {}, shows_notice: false)
 live last_pace = storage.slot("pace", Pace.stroll, shows_notice: false)
 
 pub var day = Day(day_to_open())
