@@ -1,0 +1,32 @@
+// What shows after the page has been scrolled.
+import test_tabs { BoundingBox, BrowserTab, css, wait }
+import ./tabs { is_in_view, open_in_window, open_walk, text_of, window_of }
+
+with test_tabs
+
+// The paces end the panel, which scrolls by itself in some windows and with the page in others.
+fn scroll_to_the_end(tab: BrowserTab) {
+  tab.scroll_by(css(".segmented"), 0.0, 5000.0)
+  wait(1s)
+}
+
+// A box that has been scrolled up behind the header is still in the window, but can't be seen.
+fn is_showing(tab: BrowserTab, selector: Str, window: BoundingBox) -> Bool {
+  is_in_view(tab, selector, window) and is_in_view(tab, selector, tab.bounding_box(css(".panel")))
+}
+
+test "on a phone on its side, a practice from a scrolled receipt shows its offer and advice" {
+  set_time_limit(120s)
+  (width, height) = each((640, 360), (667, 375), (844, 390))
+  tab = open_in_window(width, height)
+  open_walk(tab, 1, [4, 14], 40)
+  scroll_to_the_end(tab)
+  tab.tap("Go over my walk")
+  tab.tap(css("button[aria-describedby=visit-15]"))
+  wait(1s)
+  tab.tap("Resume")
+  parts = ".purse, .terms h2, .advice, .swap, .rounding, .trade"
+  expect text_of(tab, parts)
+    == "111 Suns | Idris offers | The old hand would trade | 111 Suns → 135 Gulls | 111 × 1.22 = 135.42, less 0.42 for rounding | Trade"
+  expect is_showing(tab, parts, window_of(width, height))
+}
