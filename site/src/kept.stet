@@ -40,7 +40,9 @@ fn save(key: Str, text: Str) {
 }
 
 // What another page has saved since is the later move, so it's the one that's kept.
-pub fn drop_outdated() { @unsaved.retain((key, it) => Storage.get(:local, key) == it.in_place_of) }
+pub fn drop_outdated() {
+  @unsaved.retain((key, it) => Storage.get(:local, key) == it.in_place_of)
+}
 
 fn erase(key: Str) {
   _ = @unsaved.swap_remove(key)

@@ -1,6 +1,8 @@
 // What shows after the page has been scrolled.
 import test_tabs { BoundingBox, BrowserTab, css, wait }
-import ./tabs { is_in_view, open_in_window, open_walk, text_of, window_of }
+import ./tabs {
+  is_in_view, open_in_window, open_walk, practice_from, text_of, window_of, windows_where,
+}
 
 with test_tabs
 
@@ -29,4 +31,48 @@ test "on a phone on its side, a practice from a scrolled receipt shows its offer
   expect text_of(tab, parts)
     == "111 Suns | Idris offers | The old hand would trade | 111 Suns → 135 Gulls | 111 × 1.22 = 135.42, less 0.42 for rounding | Trade"
   expect is_showing(tab, parts, window_of(width, height))
+}
+
+type Way = start | watch | try_again | practice | resume | resume_by_key | come_back
+
+fn set_out_scrolled(tab: BrowserTab, way: Way) {
+  match way {
+    :start | :watch => {
+      tab.store(:local, "walk/1", "")
+      tab.visit("/?day=1")
+    }
+    :try_again | :practice => open_walk(tab, 1, [4, 14], 40)
+    :resume | :resume_by_key | :come_back => open_walk(tab, 1, [4], 14)
+  }
+
+  scroll_to_the_end(tab)
+  match way {
+    :start => tab.tap("Start")
+    :watch => tab.tap("Watch the old hand")
+    :try_again => tab.tap("Try this day again")
+    :practice => practice_from(tab, 14)
+    :resume => tab.tap("Resume")
+    :resume_by_key => tab.press("p")
+    :come_back => {
+      tab.visit("/?day=2")
+      tab.back()
+    }
+  }
+
+  wait(300ms)
+}
+
+test "in any window, however it was scrolled, a walk starts, opens or resumes with its offer in view" {
+  set_time_limit(5m)
+  way = Way.all[each(0..Way.all.size)]
+  tab = open_in_window(1280, 800)
+  wrong = windows_where(tab, window => {
+    set_out_scrolled(tab, way)
+    is_right = is_showing(tab, ".purse, .terms, .swap, .rounding, .buttons", window)
+      and is_in_view(tab, "header, .paused", window)
+    if way == :practice { tab.store(:local, "practice/1", "") }
+    not is_right
+  })
+
+  expect wrong == []
 }

@@ -101,7 +101,8 @@ pub fn follow_advice(tab: BrowserTab) {
 // The width and height that a browser leaves for the page.
 const windows: List<(Int, Int)> = [
   // Phones, upright and then on their sides.
-  (320, 568), (360, 640), (375, 553), (375, 660), (430, 740), (640, 360), (667, 375), (844, 390), (932, 430),
+  (320, 568), (360, 640), (375, 553), (375, 660), (430, 740), (640, 360), (667, 375), (844, 390),
+  (932, 430),
   // Tablets.
   (601, 900), (768, 950), (820, 1100), (1024, 690),
   // Half of a computer's screen, and then all of it.
