@@ -57,6 +57,8 @@ These hold in any window from 320 by 568 or 640 by 360 up. In a smaller one, you
 
 - **Unless you scroll away during the walk, you can see your purse, the offer and its rounding
   whenever you can trade, and reach Resume whenever you're paused.**
+- Whenever a walk or practice starts, opens or resumes, all of those show, with Trade and any advice,
+  however you had scrolled.
 - Every warning can be read, and none covers a button, the purse or the offer. Where there's no room
   under Trade they go over the harbor, and follow a scroll only as far as the square goes. The one
   that says the browser can't save is below the news, and may have to be scrolled to.

@@ -121,7 +121,7 @@ view Page() {
         </div>
       }
     </div>
-    <div class="panel">
+    <div class="panel" id="panel">
       match game.phase {
         :welcome => <Welcome/>
         // One receipt can lead straight to another, whose outcome has to take the focus afresh.

@@ -95,7 +95,18 @@ fn show_day() {
     enter_practice(practiced, its_pace)
   }
 
-  if @walk.market.is_closed() { show_receipt() } else { @phase = :paused }
+  if @walk.market.is_closed() { show_receipt() } else { open_paused() }
+}
+
+fn open_paused() {
+  @phase = :paused
+  scroll_to_the_offer()
+}
+
+// An upright window scrolls the page, and a wide one only the panel.
+fn scroll_to_the_offer() {
+  Window.scroll("html", 0, 0)
+  Window.scroll("panel", 0, 0)
 }
 
 pub fn start() {
@@ -139,7 +150,7 @@ pub fn watch() { set_out(:walking, mode: :watching) }
 // Goes back to this stall of the walk whose receipt is showing, which may itself be a practice.
 pub fn practice_from(stop: Stop) {
   enter_practice(@walk.rewound(stop), :browse)
-  @phase = :paused
+  open_paused()
   @is_going_over = false
   keep_walk()
 }
@@ -225,6 +236,7 @@ fn set_pace(chosen: Pace) {
 task keep_walking {
   run while @phase == :walking
 
+  scroll_to_the_offer()
   await walk_to_the_bell()
   ring_bell()
 }

@@ -9,12 +9,7 @@ pub view PracticeFrom(stop: Stop, is_quiet: Bool = false) {
     class.quiet={is_quiet}
     aria-describedby="visit-{stop}"
     disabled={game.is_too_soon}
-    on.click={
-      game.practice_from(stop)
-
-      // On a phone, the paper may have been scrolled far down.
-      Window.scroll("html", 0, 0)
-    }
+    on.click={game.practice_from(stop)}
   >
     "Practice from here"
   </button>
