@@ -1,5 +1,5 @@
 // What shows after the page has been scrolled.
-import test_tabs { BoundingBox, BrowserTab, css, wait }
+import test_tabs { BoundingBox, BrowserTab, becomes_true, css, wait }
 import ./tabs {
   is_in_view, open_in_window, open_walk, practice_from, text_of, window_of, windows_where,
 }
@@ -75,4 +75,30 @@ test "in any window, however it was scrolled, a walk starts, opens or resumes wi
   })
 
   expect wrong == []
+}
+
+fn trades_place(tab: BrowserTab) -> BoundingBox { tab.bounding_box(css(".trade")) }
+
+test "on a small phone, Trade stays under the finger for two laps at Brisk" {
+  set_time_limit(120s)
+  tab = open_in_window(320, 568)
+  scroll_to_the_end(tab)
+  tab.tap("Brisk")
+  tab.tap("Start")
+  wait(1s)
+  place = trades_place(tab)
+  for stop in 0..20 {
+    expect text_of(tab, ".clock span:last-child") == "{40 - stop} stalls to the bell"
+    expect trades_place(tab) == place and is_showing(tab, ".purse", window_of(320, 568))
+    if stop == 4 {
+      tab.tap("Trade")
+      expect text_of(tab, ".purse") == "86 Embers"
+    }
+
+    expect becomes_true(
+      2s,
+      () => text_of(tab, ".clock span:last-child").starts_with("{39 - stop} "),
+    )
+    wait(1s)
+  }
 }
