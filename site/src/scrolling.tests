@@ -102,3 +102,36 @@ test "on a small phone, Trade stays under the finger for two laps at Brisk" {
     wait(1s)
   }
 }
+
+test "in each layout, scrolled or not, nothing that happens in a walk moves Trade" {
+  set_time_limit(5m)
+  (width, height, has_touch_screen) = each(
+    (320, 568, true),
+    (375, 800, false),
+    (640, 360, true),
+    (1000, 641, false),
+    (1280, 700, false),
+  )
+  is_scrolled = each(false, true)
+  tab = open_in_window(width, height, has_touch_screen: has_touch_screen)
+  open_walk(tab, 2, [], 0)
+  var place = trades_place(tab)
+  tab.click("Resume")
+
+  // This walk has news, trades, an errand, saves that fail, and warnings that come and go.
+  for stop in 0..40 {
+    tab.set_storage_full(stop is 20..=22)
+    if stop is 0 | 1 | 11 { tab.press("space") }
+    expect (stop, trades_place(tab)) == (stop, place)
+    if stop == 37 { expect tab.count(css(".caution")) == 2 }
+
+    // Here the panel is about to gain news, lose the word of a failed save, and lose warnings.
+    if is_scrolled and stop is 0 | 22 | 37 {
+      scroll_to_the_end(tab)
+      place = trades_place(tab)
+    }
+
+    tab.press(if stop == 36 { "g" } else { "right" })
+    wait(if stop == 36 { 1s } else { 600ms })
+  }
+}
