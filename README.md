@@ -59,6 +59,8 @@ These hold in any window from 320 by 568 or 640 by 360 up. In a smaller one, you
   whenever you can trade, and reach Resume whenever you're paused.**
 - Whenever a walk or practice starts, opens or resumes, all of those show, with Trade and any advice,
   however you had scrolled.
+- During a walk, Trade stays where it is unless you scroll or resize. The news has the same room
+  from the start, less what any warnings in the panel take, and scrolls by itself if that's too little.
 - Every warning can be read, and none covers a button, the purse or the offer. Where there's no room
   under Trade they go over the harbor, and follow a scroll only as far as the square goes. The one
   that says the browser can't save is below the news, and may have to be scrolled to.
@@ -273,6 +275,8 @@ what a practice leaves alone rely on Stet's experimental model of a page.
 - That the offer, its buttons, a warning and a practice's mark and advice show without scrolling,
   and that the receipt, the turning points and the dialogs can be read, in 24 sizes of window. In
   those, no warning covers anything that's needed, paused or not, by touch or by mouse.
+- In the same windows, that every way into a walk shows the offer after a scroll. That Trade stays
+  put is checked at every stall of a day in five of them, scrolled and not.
 - The same for the offer ahead and Go and trade, and that Practice from here covers no figure. That
   it shares its trade's line is checked at 1280 by 800, and the key hints on a simulated touch
   screen.

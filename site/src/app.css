@@ -8,7 +8,9 @@ main {
 }
 
 header { grid-area: header; display: flex; align-items: center; padding: 1rem 1.25rem .5rem }
-h1 { margin-right: auto; font-size: 1.25rem; font-style: italic }
+
+/* The title may wrap to make room for Pause, which mustn't push the rest down. */
+h1 { display: flex; align-items: center; height: 2rem; margin-right: auto; font-size: 1.25rem; font-style: italic; line-height: 1 }
 
 .stage { grid-area: stage; position: relative; min-height: 0 }
 .tray { position: absolute; inset: 0; display: flex; padding: 1.5rem; overflow-y: auto; background: #10202599 }
@@ -19,6 +21,12 @@ h1 { margin-right: auto; font-size: 1.25rem; font-style: italic }
 .practice { --night: #1c2240; --slate: #2b3358 }
 
 .panel { grid-area: panel; display: flex; flex-direction: column; gap: 1rem; padding: .5rem 1.25rem 1rem; overflow-y: auto }
+
+/* Trade stays put in a scrolled window only if the browser doesn't scroll to follow the news, and
+   if what's below it never gets shorter. So whatever comes and goes there shares one height. */
+main, .panel { overflow-anchor: none }
+.dealings { display: flex; flex: 1 0 auto; flex-direction: column; gap: inherit; height: 27rem }
+
 .unsaved { color: var(--loss); font-size: .85rem }
 .segmented { align-self: start; flex: none }
 .pace-hint { margin: auto 0 -.6rem; color: var(--faint-chalk); font-size: .8rem }

@@ -133,16 +133,14 @@ view Page() {
         :walking | :paused => {
           <PurseCard market={game.market} day_number={game.day.number}/>
           <Ahead market={game.market}/>
-          <OfferCard/>
-          <NewsList market={game.market}/>
+          <div class="dealings">
+            <OfferCard/>
+            <NewsList market={game.market}/>
+            <SaveWarning/>
+          </div>
         }
       }
-      // Stet's own notice would lie on top of Trade, so the slots leave it to this.
-      if kept.has_failed or game.ledger.has_failed or sound.setting.has_failed {
-        <p class="unsaved" role="alert">
-          "This browser can't save, so a reload would lose your latest moves."
-        </p>
-      }
+      if game.phase is :welcome | :closed { <SaveWarning/> }
       <Paces/>
     </div>
     if @sheet == :ledger { <LedgerDialog on.close={@sheet = none}/> }
@@ -150,6 +148,15 @@ view Page() {
     <dialog.ConfirmDialog/>
     <tooltips.Tooltips/>
   </main>
+}
+
+// Stet's own notice would lie on top of Trade, so the slots leave it to this.
+view SaveWarning() {
+  if kept.has_failed or game.ledger.has_failed or sound.setting.has_failed {
+    <p class="unsaved" role="alert">
+      "This browser can't save, so a reload would lose your latest moves."
+    </p>
+  }
 }
 
 view Tray() {

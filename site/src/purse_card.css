@@ -7,7 +7,7 @@
 .stops .past { background: #f7d774 }
 
 @media (max-width: 1000px) and (orientation: portrait), (max-width: 600px), (max-height: 540px) {
-  section { display: grid; grid-template-columns: auto 1fr; align-items: center; column-gap: .75rem }
+  section { display: grid; grid-template: 1.75rem / auto 1fr; align-items: center; column-gap: .75rem }
   .purse { font-size: 1.4rem; white-space: nowrap }
   .worth { font-size: .75rem; line-height: 1.2; text-align: right }
   .stops, .clock { grid-column: 1 / -1 }
