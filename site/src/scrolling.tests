@@ -77,6 +77,15 @@ test "in any window, however it was scrolled, a walk starts, opens or resumes wi
   expect wrong == []
 }
 
+test "a reload doesn't scroll a paused walk back to where Resume is out of view" {
+  tab = open_in_window(320, 568)
+  open_walk(tab, 1, [4], 14)
+  scroll_to_the_end(tab)
+  tab.reload()
+  wait(1s)
+  expect is_in_view(tab, ".paused, .purse, .trade", window_of(320, 568))
+}
+
 fn trades_place(tab: BrowserTab) -> BoundingBox { tab.bounding_box(css(".trade")) }
 
 test "on a small phone, Trade stays under the finger for two laps at Brisk" {
