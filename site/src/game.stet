@@ -98,8 +98,13 @@ fn show_day() {
   if @walk.market.is_closed() { show_receipt() } else { open_paused() }
 }
 
-fn open_paused() {
+action open_paused() {
+  restart if running
+
   @phase = :paused
+
+  // After a reload or Back, the page's old scroll is put back first.
+  _ = await Window.next_frame()
   scroll_to_the_offer()
 }
 
