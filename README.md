@@ -41,14 +41,15 @@ The brief left these open:
   can't throw the receipt away, or start or drop a practice.
 - Every line of a receipt gives its changer and its lap. Its Practice from here is on the same line
   wherever there's room.
-- The buttons show their keys, except on a device that has a touch screen.
+- The buttons show their keys, except on a device that has a touch screen. G and P need a keyboard
+  layout that has those letters, and both have buttons.
 - There's no time-left bar at Browse. The old hand walks at Brisk whatever pace is chosen, so the
   bar stays while you watch.
 - A loop runs from Suns back to Suns. A return to another currency on the way is drawn as a side
   loop. Loops may nest, but a stretch that begins inside a finished loop and ends outside it isn't
   counted as another. Overlapping loops would count most trades several times.
 - The ledger keeps each day's most Suns and most stars. Only a finish in Suns is written down, and
-  never the old hand's.
+  never the old hand's. A damaged ledger is restarted without notice.
 - A numbered day's news and par never change, since links and saved results rely on them.
 
 ### What stays in view
@@ -57,10 +58,10 @@ These hold in any window from 320 by 568 or 640 by 360 up. In a smaller one, you
 
 - **Unless you scroll away during the walk, you can see your purse, the offer and its rounding
   whenever you can trade, and reach Resume whenever you're paused.**
-- Whenever a walk or practice starts, opens or resumes, all of those show, with Trade and any advice,
-  however you had scrolled.
-- During a walk, Trade stays where it is unless you scroll or resize. The news has the same room
-  from the start, less what any warnings in the panel take, and scrolls by itself if that's too little.
+- Whenever a walk or practice starts, opens or resumes, the purse, the offer, any advice and Trade
+  all show, however you had scrolled.
+- During a walk, Trade stays where it is unless you scroll or resize. The news has its room from the
+  start, less what any warnings in the panel take, and has a scroll bar if that's too little.
 - Every warning can be read, and none covers a button, the purse or the offer. Where there's no room
   under Trade they go over the harbor, and follow a scroll only as far as the square goes. The one
   that says the browser can't save is below the news, and may have to be scrolled to.
@@ -275,11 +276,11 @@ what a practice leaves alone rely on Stet's experimental model of a page.
 - That the offer, its buttons, a warning and a practice's mark and advice show without scrolling,
   and that the receipt, the turning points and the dialogs can be read, in 24 sizes of window. In
   those, no warning covers anything that's needed, paused or not, by touch or by mouse.
-- In the same windows, that every way into a walk shows the offer after a scroll. That Trade stays
-  put is checked at every stall of a day in five of them, scrolled and not.
 - The same for the offer ahead and Go and trade, and that Practice from here covers no figure. That
   it shares its trade's line is checked at 1280 by 800, and the key hints on a simulated touch
   screen.
+- That every way into a walk shows the offer after a scroll, in those windows, and a reload in the
+  smallest. That Trade stays put is checked at every stall of a day in five sizes, scrolled and not.
 - That the page prints the right turning points, on seven walks, and that they match a plain model
   on random days and walks.
 - That a practice comes back as it was left, and that the real walk, the ledger and the last pace

@@ -1,5 +1,7 @@
 # Reviews
 
+The six bugs below have been fixed. The owner has settled the six questions: all stay as they are.
+
 ## 2027-01-09, after Go and trade
 
 I played the built page in Chromium, by mouse, keys and touch. 94 random walks in five sizes of
