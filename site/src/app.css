@@ -39,8 +39,9 @@ main, .panel { overflow-anchor: none }
 @media (max-height: 540px) {
   header { padding-block: .1rem }
   .panel { gap: .4rem; padding-top: 0 }
-  .tray { padding: .5rem }
 }
+
+@media (max-height: 540px), (max-width: 680px) { .tray { padding: .5rem } }
 
 /* On an upright phone or tablet, the square goes on top and the page scrolls. It leaves just enough
    room for the purse and the offer, which have their small style in these windows. */
