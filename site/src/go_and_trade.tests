@@ -1,7 +1,7 @@
 import test_tabs { BrowserTab, becomes_true, css, wait }
 import ./tabs {
-  at_receipt, browse, come_back_to, go_to, is_in_view, open_quietly, practice_from, tab_to, text_of,
-  walk_on, windows_where,
+  at_receipt, browse, come_back_to, go_to, is_in_view, open_quietly, pace_of, practice_from, tab_to,
+  text_of, walk_on, windows_where,
 }
 
 with test_tabs
@@ -117,6 +117,16 @@ test "a pause of any kind, a reload or leaving the day calls it off" {
   expect text_of(tab, ".swap") == "100 Suns → 86 Embers"
 }
 
+test "a change of pace doesn't call it off" {
+  tab = at_bram()
+  tab.press("g")
+  wait(500ms)
+  expect text_of(tab, ".terms h2") == "Going to Nell"
+  tab.click("Stroll")
+  expect becomes_true(3s, () => text_of(tab, ".terms h2") == "Traded with Nell")
+  expect text_of(tab, ".purse") == "86 Embers" and pace_of(tab) == "Stroll"
+}
+
 test "its trade is kept at once" {
   tab = at_bram()
   tab.press("g")
@@ -199,6 +209,33 @@ test "if the board is rechalked on the way, it stops there without trading, and 
   expect text_of(tab, ".caution") == "No trade was made, since Kofi's rate changed on the way."
   tab.press("space")
   expect text_of(tab, ".purse, .caution") == "70 Embers"
+}
+
+test "the word that no trade was made outlasts a pause, but not a reload or that visit" {
+  tab = browse()
+  tab.click("Trade")
+  walk_on(tab, 2)
+  tab.press("g")
+  wait(5s)
+  no_trade = "No trade was made, since Kofi's rate changed on the way."
+  expect text_of(tab, ".caution") == no_trade
+  for button in ["Pause", "Resume"] {
+    tab.click(button)
+    expect text_of(tab, ".caution") == no_trade
+  }
+
+  if each(false, true) {
+    tab.reload()
+    expect text_of(tab, ".terms h2, .swap, .caution") == "Kofi offers | 78 Moons → 70 Embers"
+  } else {
+    // The walker is still at Kofi's for a moment after Walk on.
+    tab.click("Walk on")
+    expect text_of(tab, ".caution") == no_trade
+    wait(1.5s)
+    expect text_of(tab, ".terms h2, .caution") == "Marit offers"
+    walk_on(tab, 9)
+    expect text_of(tab, ".terms h2, .caution") == "Kofi offers"
+  }
 }
 
 // Presses G, and lists what the card says at each stall on the way, and then alongside.

@@ -17,6 +17,15 @@ test "a profit earns a star, and leads on to the next day" {
   expect text_of(tab, ".clock span") == "Day 2, lap 1 of 4 | 40 stalls to the bell"
 }
 
+test "a win on the last day leads on to no other" {
+  tab = browse(address: "/?day=9999")
+  finish_day(tab, [4, 7, 10])
+  expect text_of(tab, ".outcome p") == "You came with 100 Suns, and leave with 106 Suns."
+  expect tab.name_of(css(".outcome .stars")) == "1 of 3 stars"
+  expect text_of(tab, ".choices button")
+    == "Go over my walk | Try this day again | Watch the old hand"
+}
+
 test "a purse of the wrong coins wins nothing, however full" {
   tab = browse()
   finish_day(tab, [5])

@@ -1,6 +1,8 @@
 import random
 import test_tabs { BrowserTab, css, role, wait }
-import ./tabs { browse, finish_day, go_to, open_quietly, pace_of, text_of, walk_on }
+import ./tabs {
+  at_receipt, browse, finish_day, go_to, open_quietly, pace_of, practice_from, text_of, walk_on,
+}
 
 with test_tabs
 
@@ -195,6 +197,32 @@ test "a day with no walk has the pace that was last in use" {
   tab.click("Browse")
   tab.reload()
   expect is_at_welcome(tab, 1) and pace_of(tab) == "Browse"
+}
+
+test "opening a kept walk puts its pace in use, and so does choosing one while watching" {
+  tab = browse()
+  by_address = each(false, true)
+  for (day, pace) in [(3, "Browse"), (4, "Brisk"), (1, "Browse"), (4, "Browse")] {
+    if by_address { tab.visit("/?day={day}") } else { go_to(tab, day) }
+    expect (day, pace_of(tab)) == (day, pace)
+    if day == 3 { tab.click("Brisk") }
+  }
+
+  tab.click("Watch the old hand")
+  tab.click("Stroll")
+  tab.click("Stop watching")
+  expect is_at_welcome(tab, 4) and pace_of(tab) == "Stroll"
+}
+
+test "a pace that's chosen in another tab isn't in use here, even after a practice" {
+  tab = at_receipt(1, [4, 14])
+  practice_from(tab, 4)
+  tab.click("Stroll")
+  open_quietly(address: "/?day=2").click("Brisk")
+  go_to(tab, 3)
+  expect pace_of(tab) == "Browse"
+  tab.reload()
+  expect pace_of(tab) == "Brisk"
 }
 
 test "a puzzle comes back with no clock, whatever pace was chosen on another day" {

@@ -107,6 +107,30 @@ test "a practice comes back at its own pace, which no other day gets" {
   expect pace_of(tab) == "Browse"
 }
 
+test "a walk and its practice open from the text that they have always been saved as" {
+  progress = `{"traded_at":[4,14],"stop":40,"is_alongside":false}`
+  walk = `{"progress":` + progress + `,"pace":"browse","began":1000}`
+  practice = `{"origin":{"began":1000,"progress":`
+    + progress
+    + `},`
+    + `"progress":{"traded_at":[4,14,15],"stop":15,"is_alongside":true},"pace":"brisk"}`
+  tab = open_quietly()
+  tab.store(:local, "walk/1", walk)
+  tab.store(:local, "practice/1", practice)
+  tab.visit("/?day=1")
+  expect text_of(tab, ".practice-mark, .paused .primary, .purse, .terms h2")
+    == "Practice | Resume | 135 Gulls | Traded with Idris"
+  expect pace_of(tab) == "Brisk"
+
+  // A change of pace writes each of them again, in the same form.
+  tab.click("Stroll")
+  expect tab.stored(:local, "practice/1") == practice.replace("brisk", "stroll")
+  tab.click("Back to my walk")
+  expect receipt_of(tab) == real_receipt and pace_of(tab) == "Browse"
+  tab.click("Stroll")
+  expect tab.stored(:local, "walk/1") == walk.replace("browse", "stroll")
+}
+
 test "a practice plays on when another tab tries the day again, and doesn't come back" {
   set_time_limit(120s)
   first = going_over()

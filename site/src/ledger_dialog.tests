@@ -19,6 +19,19 @@ test "a win is in the ledger after a reload, and the next visit opens the next d
   expect saved(tab) == [Entry { day: 1, suns: 111, par: 207, stars: 1 }]
 }
 
+test "a ledger that can't be read is started afresh, with no notice" {
+  tab = open_quietly()
+  welcome = tab.screen()
+  tab.store(:local, "ledger", `{"entries":[{"day":2,"suns":150,"par":209}]}`)
+  tab.visit("/")
+  expect tab.address() == "/?day=1" and tab.screen() == welcome
+  tab.click("Browse")
+  tab.click("Start")
+  wait(2s)
+  finish_day(tab, [4, 14])
+  expect saved(tab) == [Entry { day: 1, suns: 111, par: 207, stars: 1 }]
+}
+
 test "the ledger lists each day's best in order, and opens a day" {
   tab = open_quietly()
   entries = [

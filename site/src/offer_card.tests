@@ -1,6 +1,7 @@
 import test_tabs { css, open_blank_tab, wait }
 import ./tabs {
-  at_receipt, browse, is_in_view, open_quietly, practice_from, text_of, walk_on, windows_where,
+  at_receipt, browse, come_back_to, is_in_view, open_quietly, practice_from, text_of, walk_on,
+  windows_where,
 }
 
 with test_tabs
@@ -50,6 +51,20 @@ test "the offer ahead says if a runner will get there first" {
   walk_on(tab, 2)
   expect text_of(tab, ".next, .swap")
     == "Kofi, 5 stalls on, will rechalk first +19% | 78 Moons → 85 Embers"
+}
+
+test "a rate is red from 8% below the harbor price, ahead, alongside and on its board" {
+  (day, percent, is_red) = each((31, "−7%", false), (38, "−8%", true))
+  tab = come_back_to(day, [], 13)
+  tab.click("Resume")
+  expect text_of(tab, ".terms h2, .verdict, .swap")
+    == "Passing Tobit | {percent} | 100 Suns → 86 Embers"
+  expect tab.count(css(".verdict.bad")) == if is_red { 1 } else { 0 }
+
+  walk_on(tab, 1)
+  expect text_of(tab, "#stall-nell .held .edge, .terms h2, .swap, .verdict strong")
+    == "{percent} | Nell offers | 100 Suns → 86 Embers | {percent}"
+  expect tab.count(css("#stall-nell .held .edge.bad, .verdict.bad")) == if is_red { 2 } else { 0 }
 }
 
 test "an offer can be read on the way, but taken only alongside" {

@@ -81,6 +81,35 @@ test "in any window, every warning shows and covers nothing that's needed, pause
   expect wrong == []
 }
 
+test "the warning, the stalls ahead and the square each move at their own size of window" {
+  tab = open_in_window(1280, 800, has_touch_screen: false)
+  open_walk(tab, 1, [0], 36)
+  tab.click("Resume")
+  for (width, height, warning_place, shows_stalls_ahead, is_square_on_top) in [
+    (1000, 640, "over the harbor", true, false),
+    (1001, 540, "over the harbor", true, false),
+    (1000, 1100, "over the harbor", true, true),
+    (1000, 641, "under Trade", true, false),
+    (1001, 541, "under Trade", false, false),
+    (1001, 1100, "under Trade", false, false),
+  ] {
+    tab.resize(width, height)
+    (warning, trade) = (tab.bounding_box(css(".caution")), tab.bounding_box(css(".trade")))
+    (square, panel) = (tab.bounding_box(css(".stage")), tab.bounding_box(css(".panel")))
+    place = if is_in_view(tab, ".caution", BoundingBox { ..square, height: square.height / 4.0 }) {
+      "over the harbor"
+    } else if is_in_view(tab, ".caution", panel) and warning.y >= trade.y + trade.height {
+      "under Trade"
+    } else {
+      "elsewhere"
+    }
+
+    expect (width, height, place) == (width, height, warning_place)
+    expect tab.is_visible(css(".ahead")) == shows_stalls_ahead
+    expect (square.y + square.height <= panel.y) == is_square_on_top
+  }
+}
+
 test "on an upright phone, a warning follows a scroll as far as the square goes, and no further" {
   tab = open_in_window(320, 568)
   open_walk(tab, 1, [0], 36)
