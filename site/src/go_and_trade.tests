@@ -1,12 +1,10 @@
 import test_tabs { BrowserTab, becomes_true, css, wait }
 import ./tabs {
-  at_receipt, browse, come_back_to, go_to, is_in_view, open_quietly, pace_of, practice_from, tab_to,
-  text_of, walk_on, windows_where,
+  at_receipt, browse, come_back_to, go_to, is_in_view, open_quietly, pace_of, practice_from,
+  standing, tab_to, text_of, walk_on, windows_where,
 }
 
 with test_tabs
-
-fn standing(tab: BrowserTab) -> Text { text_of(tab, ".purse, .clock span:last-child, .terms h2") }
 
 fn offer_ahead(tab: BrowserTab) -> Text { text_of(tab, ".next, .swap") }
 
@@ -30,7 +28,7 @@ test "one press goes and trades, and the day ends as if that had been done by ha
   expect offer_ahead(tab) == "Nell, 3 stalls on, is offering +16% | 100 Suns → 86 Embers"
   tab.click("Go and trade")
   wait(1m)
-  expect standing(tab) == "86 Embers | 36 stalls to the bell | Traded with Nell"
+  expect standing(tab) == "86 Embers | Day 1, lap 1 of 4 | 36 stalls to the bell | Traded with Nell"
   walk_on(tab, 10)
   tab.click("Trade")
   walk_on(tab, 26)
@@ -51,7 +49,8 @@ test "at Brisk, G twice and then → make one trade, and the walk goes on by its
   tab.click("Brisk")
   for key in ["g", "g", "right"] { tab.press(key) }
   wait(2.5s)
-  expect standing(tab) == "131 Ferns | 27 stalls to the bell | Traded with Tobit"
+  expect standing(tab)
+    == "131 Ferns | Day 2, lap 2 of 4 | 27 stalls to the bell | Traded with Tobit"
   wait(1m)
   expect text_of(tab, ".changer") == "Nell, lap 1 | Tobit, lap 2"
   expect text_of(tab, ".balance strong") == "100 Suns | 131 Ferns"
@@ -74,7 +73,7 @@ test "on the way the card says where to, and no more presses change anything" {
     away => "Going to Nell | Nell, {away}, is offering"
   )
   wait(1m)
-  expect standing(tab) == "86 Embers | 36 stalls to the bell | Traded with Nell"
+  expect standing(tab) == "86 Embers | Day 1, lap 1 of 4 | 36 stalls to the bell | Traded with Nell"
 }
 
 test "the card warns of a trade ahead that has no way back, but it can still be made" {
@@ -111,9 +110,9 @@ test "a pause of any kind, a reload or leaving the day calls it off" {
 
   tab.click("Resume")
   wait(10s)
-  expect standing(tab) == "100 Suns | 38 stalls to the bell | Passing Yusra"
+  expect standing(tab) == "100 Suns | Day 1, lap 1 of 4 | 38 stalls to the bell | Passing Yusra"
   walk_on(tab, 2)
-  expect standing(tab) == "100 Suns | 36 stalls to the bell | Nell offers"
+  expect standing(tab) == "100 Suns | Day 1, lap 1 of 4 | 36 stalls to the bell | Nell offers"
   expect text_of(tab, ".swap") == "100 Suns → 86 Embers"
 }
 
@@ -132,7 +131,8 @@ test "its trade is kept at once" {
   tab.press("g")
   expect becomes_true(3s, () => text_of(tab, ".purse") == "86 Embers")
   tab.reload()
-  expect standing(tab) == "86 Embers | 36 stalls to the bell | Traded with Nell"
+  expect standing(tab)
+    == "Resume | Start over | 86 Embers | Day 1, lap 1 of 4 | 36 stalls to the bell | Traded with Nell"
 }
 
 fn has_no_go(tab: BrowserTab) -> Bool {
@@ -172,7 +172,7 @@ test "it does nothing in a pause or on open ground" {
   tab.press("g")
   if is_paused { tab.press("p") }
   wait(3s)
-  expect standing(tab) == "100 Suns | 38 stalls to the bell | Passing Yusra"
+  expect standing(tab) == "100 Suns | Day 1, lap 1 of 4 | 38 stalls to the bell | Passing Yusra"
 }
 
 test "it works in a practice, and leaves the real walk alone" {
@@ -205,7 +205,7 @@ test "if the board is rechalked on the way, it stops there without trading, and 
       == "Going to Kofi | Kofi has rechalked, so you'll get there without trading.",
   )
   wait(1m)
-  expect standing(tab) == "78 Moons | 33 stalls to the bell | Kofi offers"
+  expect standing(tab) == "78 Moons | Day 1, lap 1 of 4 | 33 stalls to the bell | Kofi offers"
   expect text_of(tab, ".caution") == "No trade was made, since Kofi's rate changed on the way."
   tab.press("space")
   expect text_of(tab, ".purse, .caution") == "70 Embers"
@@ -264,7 +264,7 @@ const tobit_has_rechalked =
 test "a rate that changes on the way and comes back makes no trade, as the card has said" {
   tab = at_marit()
   cards = cards_on_the_way(tab)
-  expect standing(tab) == "86 Embers | 27 stalls to the bell | Tobit offers"
+  expect standing(tab) == "86 Embers | Day 12, lap 2 of 4 | 27 stalls to the bell | Tobit offers"
   expect cards[1..6]
     == [31, 30, 29, 28, 27].map(left => "{left} stalls to the bell | {tobit_has_rechalked}")
   expect text_of(tab, ".caution") == "No trade was made, since Tobit's rate changed on the way."
@@ -280,7 +280,7 @@ test "nor does one that comes back just as the walker gets there" {
   expect text_of(tab, ".swap, .rounding") == offer
   tab.press("g")
   wait(1m)
-  expect standing(tab) == "122 Gulls | 29 stalls to the bell | Bram offers"
+  expect standing(tab) == "122 Gulls | Day 59, lap 2 of 4 | 29 stalls to the bell | Bram offers"
   expect text_of(tab, ".swap, .rounding") == offer
 }
 
@@ -292,7 +292,7 @@ test "after a pause has called off a press that was spent, the walk goes on afre
   tab.click("Resume")
   wait(2s)
   walk_on(tab, 3)
-  expect standing(tab) == "86 Embers | 28 stalls to the bell | Passing Yusra"
+  expect standing(tab) == "86 Embers | Day 12, lap 2 of 4 | 28 stalls to the bell | Passing Yusra"
   (key, outcome) =
     each(("g", "103 Ferns | Traded with Tobit"), ("right", "86 Embers | Tobit offers"))
   tab.press(key)
@@ -316,7 +316,7 @@ test "a click or a Space that's too late for Trade doesn't set it off, however l
     expect text_of(tab, ".terms h2").starts_with("Passing")
   }
 
-  expect standing(tab) == "100 Suns | 37 stalls to the bell | Passing Tobit"
+  expect standing(tab) == "100 Suns | Day 1, lap 1 of 4 | 37 stalls to the bell | Passing Tobit"
 }
 
 test "Space presses it only at the stall where it was tabbed to" {
@@ -341,7 +341,7 @@ test "a G that's held down sets off only once" {
   walk_on(tab, 1)
   tab.key_repeat("g")
   wait(3s)
-  expect standing(tab) == "86 Embers | 35 stalls to the bell | Passing Idris"
+  expect standing(tab) == "86 Embers | Day 1, lap 1 of 4 | 35 stalls to the bell | Passing Idris"
 }
 
 test "in any window, the offer ahead and its button show without scrolling, well away from Trade" {

@@ -1,7 +1,9 @@
 // Coming to a day by the browser's Back and Forward.
 import random
 import test_tabs { BrowserTab, css, role, wait }
-import ./tabs { come_back_to, go_to, open_quietly, pace_of, practice_from, text_of, walk_on }
+import ./tabs {
+  come_back_to, go_to, open_quietly, pace_of, picture, practice_from, standing, text_of, walk_on,
+}
 
 with test_tabs
 
@@ -26,8 +28,6 @@ fn trade_after(tab: BrowserTab, stalls: Int) {
   tab.click("Trade")
 }
 
-fn standing(tab: BrowserTab) -> Text { text_of(tab, ".paused .primary, .purse, .clock span") }
-
 test "Back, Forward and a reload all show the walk that was played since the welcome was left" {
   set_time_limit(120s)
   tab = open_in_chromium()
@@ -35,7 +35,8 @@ test "Back, Forward and a reload all show the walk that was played since the wel
   start(tab)
   trade_after(tab, 4)
   trade_after(tab, 10)
-  at_nell = "Resume | 111 Suns | Day 1, lap 2 of 4 | 26 stalls to the bell"
+  at_nell =
+    "Resume | Start over | 111 Suns | Day 1, lap 2 of 4 | 26 stalls to the bell | Traded with Nell"
   tab.back()
   expect standing(tab) == at_nell and tab.is_focused("Resume")
   tab.forward()
@@ -82,7 +83,8 @@ test "Back leaves no dialog open, and no question about an earlier walk" {
   trade_after(tab, 1)
   tab.back()
   expect tab.count(css("dialog")) == 0
-  expect standing(tab) == "Resume | 120 Gulls | Day 1, lap 1 of 4 | 39 stalls to the bell"
+  expect standing(tab)
+    == "Resume | Start over | 120 Gulls | Day 1, lap 1 of 4 | 39 stalls to the bell | Traded with Bram"
 }
 
 test "Back shows a walk that couldn't be saved, unless a later one has been" {
@@ -104,12 +106,6 @@ test "Back shows a walk that couldn't be saved, unless a later one has been" {
 }
 
 type Way = visit | add_a_fragment | use_the_ledger | back | forward
-
-// All that the page shows of a walk or a practice, which is empty at the welcome.
-fn picture(tab: BrowserTab) -> Text {
-  if tab.is_visible(role(:button, "Start")) { return "" }
-  text_of(tab, ".practice-mark, .paused, .stall, .purse, .clock, .terms, .news, .receipt")
-}
 
 // Starts a walk or a practice, or goes on with one, and leaves it paused or at its receipt.
 fn play(tab: BrowserTab, edit rng: random.Rng) {

@@ -1,7 +1,8 @@
 import random
 import test_tabs { BrowserTab, css, role, wait }
 import ./tabs {
-  at_receipt, browse, finish_day, go_to, open_quietly, pace_of, practice_from, text_of, walk_on,
+  at_receipt, browse, finish_day, go_to, open_quietly, pace_of, picture, practice_from, standing,
+  text_of, walk_on,
 }
 
 with test_tabs
@@ -15,9 +16,8 @@ fn at_kofi() -> BrowserTab {
   tab
 }
 
-const paused_at_kofi = "Resume | Start over | 86 Embers | Day 1, lap 1 of 4 | 33 stalls to the bell"
-
-fn standing(tab: BrowserTab) -> Text { text_of(tab, ".paused button, .purse, .clock span") }
+const paused_at_kofi =
+  "Resume | Start over | 86 Embers | Day 1, lap 1 of 4 | 33 stalls to the bell | Kofi offers"
 
 fn is_at_welcome(tab: BrowserTab, day: Int) -> Bool {
   tab.is_visible(role(:button, "Start")) and tab.has_text(css(".goals"), "on day {day}.")
@@ -112,7 +112,7 @@ test "trying a day again replaces its receipt without asking, and leaves the led
 
   tab.reload()
   expect standing(tab)
-    == "Resume | Start over | 100 Suns | Day 1, lap 1 of 4 | 40 stalls to the bell"
+    == "Resume | Start over | 100 Suns | Day 1, lap 1 of 4 | 40 stalls to the bell | Coming up: Orla"
   expect tab.stored(:local, "ledger") == ledger
 }
 
@@ -364,13 +364,7 @@ test "Start over forgets a walk that couldn't be saved" {
   expect is_at_welcome(tab, 1)
 }
 
-type Errand = play | play_to_the_bell | change_pace | watch | start_over | leave
-
-// All that the page shows of a walk, which is empty at the welcome.
-fn picture(tab: BrowserTab) -> Text {
-  if tab.is_visible(role(:button, "Start")) { return "" }
-  text_of(tab, ".stall, .purse, .clock, .terms, .news, .receipt, [aria-pressed=true]")
-}
+type Deed = play | play_to_the_bell | change_pace | watch | start_over | leave
 
 test "whatever is done on other days, and however much watching, each day opens as it was left" {
   set_time_limit(5m)
@@ -380,7 +374,7 @@ test "whatever is done on other days, and however much watching, each day opens 
   for _ in 0..60 {
     wait(1s)
     is_paused = tab.is_visible("Resume")
-    match Errand.all[rng.below(Errand.all.size)] {
+    match Deed.all[rng.below(Deed.all.size)] {
       :play => {
         tab.click("Browse")
         tab.click(way_to_walk(tab))

@@ -1,8 +1,8 @@
 import random
 import test_tabs { BrowserTab, css, wait }
 import ./tabs {
-  at_receipt, browse, finish_day, follow_advice, go_to, open_quietly, pace_of, practice_from,
-  text_of, walk_on,
+  at_receipt, browse, finish_day, follow_advice, go_to, going_over, open_quietly, pace_of, picture,
+  practice_from, standing, text_of, walk_on,
 }
 
 with test_tabs
@@ -10,26 +10,22 @@ with test_tabs
 const one_star = `{"entries":[{"day":1,"suns":111,"par":207,"stars":1}]}`
 const real_receipt = "Your receipt for day 1 | 100 Suns | 111 Suns"
 
-// Trades at Nell 1 and Nell 2 on day 1, and goes over that walk.
-fn going_over() -> BrowserTab {
+// Trades at Nell 1 and Nell 2 on day 1. Unlike `at_receipt`, this puts the result in the ledger.
+fn win_one_star() -> BrowserTab {
   tab = browse()
   finish_day(tab, [4, 14])
-  tab.click("Go over my walk")
   tab
 }
 
 fn receipt_of(tab: BrowserTab) -> Text { text_of(tab, ".receipt h2, .balance strong") }
 
-fn standing(tab: BrowserTab) -> Text {
-  text_of(tab, ".practice-mark, .paused button:first-child, .purse, .clock span:last-child")
-}
-
 test "a practice that beats the real walk comes back, and leaves that walk and the ledger alone" {
   set_time_limit(120s)
-  tab = going_over()
+  tab = going_over(win_one_star())
   real = tab.stored(:local, "walk/1")
   practice_from(tab, 25)
-  expect standing(tab) == "Practice | Resume | 111 Suns | 15 stalls to the bell"
+  expect standing(tab)
+    == "Practice | Resume | Back to my walk | 111 Suns | Day 1, lap 3 of 4 | 15 stalls to the bell | Idris offers"
   tab.click("Resume")
   expect text_of(tab, ".terms h2, .advice, .amount, .rounding")
     == "Idris offers | The old hand would trade | 111 Suns | 115 Gulls | 111 × 1.04 = 115.44, less 0.44 for rounding"
@@ -52,7 +48,7 @@ test "a practice that beats the real walk comes back, and leaves that walk and t
 
 test "an address with no day opens an unfinished practice, unless that's damaged" {
   set_time_limit(120s)
-  tab = going_over()
+  tab = going_over(win_one_star())
   practice_from(tab, 15)
   tab.click("Resume")
   tab.click("Trade")
@@ -60,7 +56,8 @@ test "an address with no day opens an unfinished practice, unless that's damaged
   go_to(tab, 3)
   tab.visit("/")
   expect tab.address() == "/?day=1"
-  expect standing(tab) == "Practice | Resume | 135 Gulls | 24 stalls to the bell"
+  expect standing(tab)
+    == "Practice | Resume | Back to my walk | 135 Gulls | Day 1, lap 2 of 4 | 24 stalls to the bell | Petra offers"
   tab.click("Resume")
   expect text_of(tab, ".terms h2, .advice, .amount")
     == "Petra offers | The old hand would pass | 135 Gulls | 90 Embers"
@@ -98,7 +95,8 @@ test "a practice comes back at its own pace, which no other day gets" {
   practice_from(tab, 4)
   tab.click("Brisk")
   tab.reload()
-  expect standing(tab) == "Practice | Resume | 100 Suns | 36 stalls to the bell"
+  expect standing(tab)
+    == "Practice | Resume | Back to my walk | 100 Suns | Day 1, lap 1 of 4 | 36 stalls to the bell | Nell offers"
   expect pace_of(tab) == "Brisk"
   tab.visit("/?day=3")
   expect pace_of(tab) == "Browse"
@@ -118,8 +116,8 @@ test "a walk and its practice open from the text that they have always been save
   tab.store(:local, "walk/1", walk)
   tab.store(:local, "practice/1", practice)
   tab.visit("/?day=1")
-  expect text_of(tab, ".practice-mark, .paused .primary, .purse, .terms h2")
-    == "Practice | Resume | 135 Gulls | Traded with Idris"
+  expect standing(tab)
+    == "Practice | Resume | Back to my walk | 135 Gulls | Day 1, lap 2 of 4 | 25 stalls to the bell | Traded with Idris"
   expect pace_of(tab) == "Brisk"
 
   // A change of pace writes each of them again, in the same form.
@@ -133,7 +131,7 @@ test "a walk and its practice open from the text that they have always been save
 
 test "a practice plays on when another tab tries the day again, and doesn't come back" {
   set_time_limit(120s)
-  first = going_over()
+  first = going_over(win_one_star())
   second = open_quietly(address: "/?day=1")
   practice_from(first, 15)
   wait(1.5s)
@@ -144,7 +142,8 @@ test "a practice plays on when another tab tries the day again, and doesn't come
   follow_advice(first)
   expect text_of(first, ".results dd") == "207 Suns | 111 Suns"
   if each(false, true) { first.click("Back to my walk") } else { first.reload() }
-  expect standing(first) == "Resume | 78 Moons | 40 stalls to the bell"
+  expect standing(first)
+    == "Resume | Start over | 78 Moons | Day 1, lap 1 of 4 | 40 stalls to the bell | Traded with Orla"
   expect text_of(first, ".terms h2, .advice") == "Traded with Orla"
   expect first.stored(:local, "ledger") == one_star
 }
@@ -167,7 +166,8 @@ test "another try with the same trades is another walk, whose practice an older 
   practice_from(second, 14)
   walk_on(first, 1)
   first.reload()
-  expect standing(first) == "Practice | Resume | 86 Embers | 26 stalls to the bell"
+  expect standing(first)
+    == "Practice | Resume | Back to my walk | 86 Embers | Day 1, lap 2 of 4 | 26 stalls to the bell | Nell offers"
 }
 
 test "of two tabs' practices, the one that moved last is kept" {
@@ -180,7 +180,8 @@ test "of two tabs' practices, the one that moved last is kept" {
   first.click("Trade")
   second.click("Brisk")
   second.reload()
-  expect standing(second) == "Practice | Resume | 86 Embers | 36 stalls to the bell"
+  expect standing(second)
+    == "Practice | Resume | Back to my walk | 86 Embers | Day 1, lap 1 of 4 | 36 stalls to the bell | Traded with Nell"
   expect pace_of(second) == "Browse"
 }
 
@@ -191,29 +192,27 @@ test "a practice that can't be saved says so, and lasts until a reload" {
   practice_from(tab, 14)
   expect tab.count(css(".unsaved")) == 1
   go_to(tab, 1)
-  expect standing(tab) == "Practice | Resume | 86 Embers | 26 stalls to the bell"
+  expect standing(tab)
+    == "Practice | Resume | Back to my walk | 86 Embers | Day 1, lap 2 of 4 | 26 stalls to the bell | Nell offers"
   if each(false, true) { tab.click("Back to my walk") } else { tab.reload() }
   expect receipt_of(tab) == real_receipt and tab.count(css(".unsaved")) == 0
 }
 
-type Errand = practice | play | play_to_the_bell | change_pace | go_over | go_back | leave | reload
-
-// All that the page shows of a walk or a practice.
-fn picture(tab: BrowserTab) -> Text {
-  text_of(tab, ".stall, .purse, .clock, .terms, .news, .outcome, [aria-pressed=true]")
-}
+type Deed = practice | play | play_to_the_bell | change_pace | go_over | go_back | leave | reload
 
 test "whatever is practiced, reloaded or opened, the real walk and the ledger stay as they were" {
   set_time_limit(5m)
   var rng = random.new(each(1..=3))
-  tab = going_over()
-  real = picture(tab)
+  tab = going_over(win_one_star())
+
+  // A reload shows the receipt in place of the turning points, so these pictures leave it out.
+  real = picture(tab, with_receipt: false)
   saved = ["walk/1", "ledger", "pace"].map(key => tab.stored(:local, key))
   for _ in 0..40 {
     wait(1.5s)
-    (before, is_paused) = (picture(tab), tab.is_visible("Resume"))
+    (before, is_paused) = (picture(tab, with_receipt: false), tab.is_visible("Resume"))
     is_practice = tab.count(css(".practice")) == 1
-    match Errand.all[rng.below(Errand.all.size)] {
+    match Deed.all[rng.below(Deed.all.size)] {
       :practice => {
         if is_paused { continue }
         offered =
@@ -240,15 +239,15 @@ test "whatever is practiced, reloaded or opened, the real walk and the ledger st
       :leave => {
         tab.visit("/?day=2")
         tab.visit("/?day=1")
-        expect picture(tab) == before
+        expect picture(tab, with_receipt: false) == before
       }
       :reload => {
         tab.reload()
-        expect picture(tab) == before
+        expect picture(tab, with_receipt: false) == before
       }
     }
 
     expect ["walk/1", "ledger", "pace"].map(key => tab.stored(:local, key)) == saved
-    expect tab.count(css(".practice")) == 1 or picture(tab) == real
+    expect tab.count(css(".practice")) == 1 or picture(tab, with_receipt: false) == real
   }
 }

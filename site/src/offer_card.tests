@@ -1,4 +1,4 @@
-import test_tabs { css, open_blank_tab, wait }
+import test_tabs { css, wait }
 import ./tabs {
   at_receipt, browse, come_back_to, is_in_view, open_quietly, practice_from, text_of, walk_on,
   windows_where,
@@ -226,10 +226,7 @@ test "in any window, a practice opens with its mark, its advice and its buttons 
 
 test "the buttons show their keys, except on a touch screen" {
   has_touch_screen = each(false, true)
-  tab = open_blank_tab()
-  if has_touch_screen { tab.add_touch_screen() }
-  tab.visit("/")
-  tab.click("Turn sound off")
+  tab = open_quietly(has_touch_screen: has_touch_screen)
   tab.click("Start")
   wait(5s)
   for button in [".go", ".trade", ".trade + button"] {

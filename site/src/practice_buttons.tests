@@ -1,11 +1,9 @@
 import test_tabs { BrowserTab, becomes_true, css, wait }
-import ./tabs { at_receipt, browse, go_to, open_quietly, pace_of, practice_from, text_of, walk_on }
+import ./tabs {
+  at_receipt, browse, go_to, open_quietly, pace_of, practice_from, standing, text_of, walk_on,
+}
 
 with test_tabs
-
-fn standing(tab: BrowserTab) -> Text {
-  text_of(tab, ".practice-mark, .paused button, .purse, .clock span:last-child")
-}
 
 fn trade_at_tobit_and_zeno(tab: BrowserTab) {
   tab.click("Trade")
@@ -27,7 +25,8 @@ test "a practice starts just where the player stood, and the same presses give t
   expect tab.count(css(".receipt .practice-from")) == 3 and sums.ends_with("109 Suns")
 
   practice_from(tab, 13)
-  expect standing(tab) == "Practice | Resume | Back to my walk | 86 Embers | 27 stalls to the bell"
+  expect standing(tab)
+    == "Practice | Resume | Back to my walk | 86 Embers | Day 1, lap 2 of 4 | 27 stalls to the bell | Tobit offers"
   expect tab.is_focused("Resume") and text_of(tab, scene) == at_tobit
   tab.click("Resume")
   expect text_of(tab, ".terms h2, .amount") == "Tobit offers | 86 Embers | 106 Ferns"
@@ -55,7 +54,8 @@ test "a practice's bell has no stars, and a practice can be practiced from" {
 
   // The real walk passed Kofi with Suns, and only the practice got there with Embers.
   practice_from(tab, 37)
-  expect standing(tab) == "Practice | Resume | Back to my walk | 101 Embers | 3 stalls to the bell"
+  expect standing(tab)
+    == "Practice | Resume | Back to my walk | 101 Embers | Day 1, lap 4 of 4 | 3 stalls to the bell | Kofi offers"
   tab.click("Resume")
   walk_on(tab, 3)
   expect text_of(tab, ".results dd") == "101 Embers | 111 Suns"

@@ -1,13 +1,7 @@
 import test_tabs { BrowserTab, css, wait }
-import ./tabs { at_receipt, browse, finish_day, is_in_view, text_of, windows_where }
+import ./tabs { at_receipt, browse, finish_day, going_over, is_in_view, text_of, windows_where }
 
 with test_tabs
-
-fn going_over(day: Int, presses: [Int]) -> BrowserTab {
-  tab = at_receipt(day, presses)
-  tab.click("Go over my walk")
-  tab
-}
 
 test "the turning points lead from par to the result, and back to the receipt" {
   set_time_limit(120s)
@@ -37,7 +31,7 @@ test "the turning points lead from par to the result, and back to the receipt" {
 }
 
 test "a gain is listed among the costs, and the greatest cost needn't be the first" {
-  tab = going_over(2, [4, 13, 22, 36, 37, 38, 39])
+  tab = going_over(at_receipt(2, [4, 13, 22, 36, 37, 38, 39]))
   expect text_of(tab, ".balance strong") == "209 Suns | 127 Suns"
   expect text_of(tab, ".visit") == "Kofi, lap 1 | Zeno, lap 2 | Yusra, lap 3 | Idris, lap 4"
   expect tab.texts(css(".deed")).map(words => words.ends_with("You traded."))
@@ -49,7 +43,7 @@ test "a gain is listed among the costs, and the greatest cost needn't be the fir
 }
 
 test "a finish outside Suns counts as 0, and the line says so" {
-  tab = going_over(1, [4, 14, 39])
+  tab = going_over(at_receipt(1, [4, 14, 39]))
   expect text_of(tab, ".point h3 strong")
     == "Cost 45 Suns | Cost 40 Suns | Cost 11 Suns | Cost 111 Suns"
   expect text_of(tab, ".marked .visit, .marked .figure") == "Zeno, lap 4 | 111 Suns | 0 Suns"
@@ -62,23 +56,23 @@ test "a finish outside Suns counts as 0, and the line says so" {
 
 test "a walk like the old hand's has no turning points, and a shorter one has one" {
   presses = [4, 14, 15, 22, 23, 24, 25, 26, 34, 35, 36, 37, 38, 39]
-  same = going_over(1, presses)
+  same = going_over(at_receipt(1, presses))
   expect same.is_visible("You chose as the old hand would, at every offer.")
   expect text_of(same, ".balance strong, .point") == "207 Suns | 207 Suns"
 
-  shorter = going_over(1, presses[..9])
+  shorter = going_over(at_receipt(1, presses[..9]))
   expect text_of(shorter, ".visit, .figure, .nothing") == "Idris, lap 4 | 207 Suns | 189 Suns"
 }
 
 test "a trade that came too soon shows what the old hand would have waited for" {
-  tab = going_over(1, [4, 13, 19])
+  tab = going_over(at_receipt(1, [4, 13, 19]))
   expect text_of(tab, ".marked .visit, .marked .figure") == "Tobit, lap 2 | 207 Suns | 160 Suns"
   expect text_of(tab, ".marked .route, .marked .changer, .marked .got")
     == "The old hand would have waited, and traded at: | Nell, lap 2 | 111 Suns"
 }
 
 test "the old hand's receipt can't be gone over" {
-  tab = going_over(1, [4, 14])
+  tab = going_over(at_receipt(1, [4, 14]))
   tab.click("Watch the old hand")
   wait(90s)
   expect text_of(tab, ".tray h2") == "The old hand's receipt for day 1"
@@ -87,7 +81,7 @@ test "the old hand's receipt can't be gone over" {
 
 test "in any window, the turning points of the longest walk stay on the paper" {
   set_time_limit(5m)
-  tab = going_over(12, List.filled_by(40, stop => stop))
+  tab = going_over(at_receipt(12, List.filled_by(40, stop => stop)))
   expect tab.texts(css(".point h3 strong"))[..2] == ["Cost 13 Suns", "Cost 0 Suns"]
   parts = ["html", ".tray", ".review", ".point", ".point h3", ".point dl > div", ".point li"]
   expect windows_where(tab, _ => parts.any(part => tab.overflows_horizontally(css(part)))) == []

@@ -1,7 +1,8 @@
 // What shows after the page has been scrolled.
 import test_tabs { BoundingBox, BrowserTab, becomes_true, css, wait }
 import ./tabs {
-  is_in_view, open_in_window, open_walk, practice_from, text_of, window_of, windows_where,
+  is_in_view, open_on_phone, open_quietly, open_walk, practice_from, text_of, window_of,
+  windows_where,
 }
 
 with test_tabs
@@ -20,7 +21,7 @@ fn is_showing(tab: BrowserTab, selector: Str, window: BoundingBox) -> Bool {
 test "on a phone on its side, a practice from a scrolled receipt shows its offer and advice" {
   set_time_limit(120s)
   (width, height) = each((640, 360), (667, 375), (844, 390))
-  tab = open_in_window(width, height)
+  tab = open_on_phone(width, height)
   open_walk(tab, 1, [4, 14], 40)
   scroll_to_the_end(tab)
   tab.tap("Go over my walk")
@@ -65,7 +66,7 @@ fn set_out_scrolled(tab: BrowserTab, way: Way) {
 test "in any window, however it was scrolled, a walk starts, opens or resumes with its offer in view" {
   set_time_limit(5m)
   way = Way.all[each(0..Way.all.size)]
-  tab = open_in_window(1280, 800)
+  tab = open_quietly(has_touch_screen: true)
   wrong = windows_where(tab, window => {
     set_out_scrolled(tab, way)
     is_right = is_showing(tab, ".purse, .terms, .swap, .rounding, .buttons", window)
@@ -78,7 +79,7 @@ test "in any window, however it was scrolled, a walk starts, opens or resumes wi
 }
 
 test "a reload doesn't scroll a paused walk back to where Resume is out of view" {
-  tab = open_in_window(320, 568)
+  tab = open_on_phone(320, 568)
   open_walk(tab, 1, [4], 14)
   scroll_to_the_end(tab)
   tab.reload()
@@ -90,7 +91,7 @@ fn trades_place(tab: BrowserTab) -> BoundingBox { tab.bounding_box(css(".trade")
 
 test "on a small phone, Trade stays under the finger for two laps at Brisk" {
   set_time_limit(120s)
-  tab = open_in_window(320, 568)
+  tab = open_on_phone(320, 568)
   scroll_to_the_end(tab)
   tab.tap("Brisk")
   tab.tap("Start")
@@ -122,7 +123,7 @@ test "in each layout, scrolled or not, nothing that happens in a walk moves Trad
     (1280, 700, false),
   )
   is_scrolled = each(false, true)
-  tab = open_in_window(width, height, has_touch_screen: has_touch_screen)
+  tab = open_quietly(window: (width, height), has_touch_screen: has_touch_screen)
   open_walk(tab, 2, [], 0)
   var place = trades_place(tab)
   tab.click("Resume")

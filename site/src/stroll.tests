@@ -145,13 +145,13 @@ test "a rewound walk is just where the player stood, and the same presses end it
 }
 
 // A walk that has just come alongside this stop, after trades at those.
-fn standing(news: [News], presses: [Int], stop: Int) -> Stroll {
+fn alongside(news: [News], presses: [Int], stop: Int) -> Stroll {
   Stroll { market: played(news, presses, until: stop), stride: open_ground }
 }
 
 test "an errand hurries to its stall, trades, and goes on at the usual pace" {
   (pace, rest_of_the_stop) = each((Pace.stroll, 2.24), (Pace.brisk, 1.26))
-  var walk = standing([], [], 1)
+  var walk = alongside([], [], 1)
   walk.obey(:go)
 
   // Nell is three stops on, at half a second each.
@@ -172,7 +172,7 @@ test "an errand is refused on open ground, and for any trade but the one that's 
   expect walk.errand is none
 
   // A lap later Nell's board is the same, but it's another visit.
-  walk = standing([], [], 11)
+  walk = alongside([], [], 11)
   walk.go(nells)
   expect walk.errand is none and walk.market.offer_ahead()?.exchange == nells.exchange
 }
@@ -181,7 +181,7 @@ test "an errand makes no trade at a rate that has changed, for better or for wor
   // Nell hears at stop 14, just as the walker comes by.
   (worth, coins) = each((90, 107), (140, 69))
   news = [News { ..gulls_rise, lands: 4, currency: :ember, worth }]
-  var walk = standing(news, [], 11)
+  var walk = alongside(news, [], 11)
   walk.obey(:go)
   walk.run(60.0, :browse)
   expect walk.progress() == Progress { traded_at: [], stop: 14, is_alongside: true }
@@ -192,7 +192,7 @@ test "an errand makes no trade at a rate that has changed, for better or for wor
 test "an errand makes no trade at a rate that has changed and come back" {
   // Nell hears of a fall at stop 12, and at stop 13 that it's over.
   fall = News { lands: 2, currency: :ember, was: 112, worth: 90 }
-  var walk = standing([fall, News { ..fall, lands: 3, was: 90, worth: 112 }], [], 11)
+  var walk = alongside([fall, News { ..fall, lands: 3, was: 90, worth: 112 }], [], 11)
   walk.obey(:go)
   walk.run(60.0, :browse)
   expect walk.progress() == Progress { traded_at: [], stop: 14, is_alongside: true }
@@ -200,7 +200,7 @@ test "an errand makes no trade at a rate that has changed and come back" {
 }
 
 test "an errand still trades if the board is rechalked with the same rate" {
-  var walk = standing([News { lands: 2, currency: :ember, was: 112, worth: 112 }], [], 11)
+  var walk = alongside([News { lands: 2, currency: :ember, was: 112, worth: 112 }], [], 11)
   walk.obey(:go)
   walk.run(60.0, :browse)
   expect walk.progress() == Progress { traded_at: [14], stop: 14, is_alongside: true }
@@ -208,7 +208,7 @@ test "an errand still trades if the board is rechalked with the same rate" {
 
 test "calling off an errand ends its hurry, but leaves that of a plain Walk on" {
   (press, reached) = each((Press.go, 1), (Press.walk_on, 2))
-  var walk = standing([], [], 1)
+  var walk = alongside([], [], 1)
   walk.obey(press)
   walk.obey(:pause)
   walk.run(60.0, :browse)

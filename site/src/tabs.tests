@@ -1,22 +1,25 @@
 // Steps that the page tests share.
-import test_tabs { BoundingBox, BrowserTab, css, open_blank_tab, open_tab, role, wait }
+import test_tabs { BoundingBox, BrowserTab, css, open_blank_tab, role, wait }
 
-// Sound would move a test to Chromium, where a whole day takes half a minute.
-pub fn open_quietly(address: Str = "/", browser: Str = "tab") -> BrowserTab {
-  tab = open_tab(address, browser: browser)
+// Opens the page with its sound off. Sound would move a test to Chromium, where a whole day takes
+// half a minute.
+pub fn open_quietly(
+  address: Str = "/",
+  browser: Str = "tab",
+  window: (Int, Int)? = none,
+  has_touch_screen: Bool = false,
+) -> BrowserTab {
+  tab = open_blank_tab(browser: browser)
+  if has_touch_screen { tab.add_touch_screen() }
+  if window is some((width, height)) { tab.resize(width, height) }
+  tab.visit(address)
   if tab.is_visible("Turn sound off") { tab.click("Turn sound off") }
   tab.set_frame_rate(10)
   tab
 }
 
-pub fn open_in_window(width: Int, height: Int, has_touch_screen: Bool = true) -> BrowserTab {
-  tab = open_blank_tab()
-  if has_touch_screen { tab.add_touch_screen() }
-  tab.resize(width, height)
-  tab.visit("/")
-  if tab.is_visible("Turn sound off") { tab.click("Turn sound off") }
-  tab.set_frame_rate(10)
-  tab
+pub fn open_on_phone(width: Int, height: Int) -> BrowserTab {
+  open_quietly(window: (width, height), has_touch_screen: true)
 }
 
 // Opens a day at a browsing pace, and waits at the first stall.
@@ -55,6 +58,19 @@ pub fn pace_of(tab: BrowserTab) -> Text { text_of(tab, "[aria-pressed=true]") }
 
 pub fn text_of(tab: BrowserTab, selector: Str) -> Text { tab.texts(css(selector)).join(" | ") }
 
+// Where the walk stands: any practice's mark and pause's buttons, the purse, the time of day, and
+// the heading of the offer card.
+pub fn standing(tab: BrowserTab) -> Text {
+  text_of(tab, ".practice-mark, .paused button, .purse, .clock span, .terms h2")
+}
+
+// All that the page shows of a walk or a practice, which is empty at the welcome.
+pub fn picture(tab: BrowserTab, with_receipt: Bool = true) -> Text {
+  if tab.is_visible(role(:button, "Start")) { return "" }
+  parts = ".practice-mark, .paused, .stall, .purse, .clock, .terms, .news, .outcome"
+  text_of(tab, "{parts}, [aria-pressed=true]{if with_receipt { ", .receipt" } else { "" }}")
+}
+
 // Walks from the first stall to the bell, and trades at these stops.
 pub fn finish_day(tab: BrowserTab, presses: [Int]) {
   for stop in 0..40 {
@@ -81,6 +97,12 @@ pub fn open_walk(tab: BrowserTab, day: Int, presses: [Int], stop: Int) {
   tab.store(:local, "walk/{day}", "\{\"progress\":{progress},\"pace\":\"browse\"}")
   tab.visit("/?day={day}")
   wait(1.5s)
+}
+
+// Turns a tab's receipt over to its turning points.
+pub fn going_over(tab: BrowserTab) -> BrowserTab {
+  tab.click("Go over my walk")
+  tab
 }
 
 // Presses Practice from here for this stop, on the receipt or among the turning points.

@@ -83,8 +83,8 @@ test "a practice can't have begun before the first turning point or trade" {
   expect not could_be_practice(practice, played(news, [4, 14], until: 39))
 }
 
-// The old hand's day from here, played as the ticket words it. It's told only of news that has
-// landed.
+// A slow model of the old hand's day from here. At each stall it chooses afresh, and is told only
+// of news that has landed.
 fn slow_finish(start: Market) -> Market {
   var market = start
   for _ in start.stop..40 {

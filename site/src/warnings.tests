@@ -1,7 +1,8 @@
 // Where the card's warnings go.
 import test_tabs { BoundingBox, BrowserTab, css, wait }
 import ./tabs {
-  is_in_view, open_in_window, open_walk, practice_from, text_of, walk_on, window_of, windows_where,
+  is_in_view, open_on_phone, open_quietly, open_walk, practice_from, text_of, walk_on, window_of,
+  windows_where,
 }
 
 with test_tabs
@@ -14,7 +15,7 @@ fn is_covered(tab: BrowserTab, selector: Str) -> Bool {
 test "on a small phone, two warnings leave Resume to be tapped" {
   set_time_limit(120s)
   (width, height) = each((320, 568), (375, 553), (360, 640))
-  tab = open_in_window(width, height)
+  tab = open_on_phone(width, height)
   open_walk(tab, 2, [0], 36)
   tab.tap("Resume")
   wait(1s)
@@ -35,7 +36,7 @@ test "on a small phone, two warnings leave Resume to be tapped" {
 test "on a small phone on its side, a warning leaves the purse to be read" {
   set_time_limit(120s)
   (width, height) = each((640, 360), (667, 375))
-  tab = open_in_window(width, height)
+  tab = open_on_phone(width, height)
   open_walk(tab, 1, [0], 36)
   tab.tap("Resume")
   expect text_of(tab, ".purse, .caution")
@@ -56,7 +57,7 @@ fn is_all_clear(tab: BrowserTab, window: BoundingBox) -> Bool {
 test "in any window, every warning shows and covers nothing that's needed, paused or not" {
   set_time_limit(5m)
   (has_touch_screen, is_practice) = (each(true, false), each(false, true))
-  tab = open_in_window(1280, 800, has_touch_screen: has_touch_screen)
+  tab = open_quietly(has_touch_screen: has_touch_screen)
   if is_practice {
     open_walk(tab, 2, [0, 31], 40)
     practice_from(tab, 31)
@@ -82,7 +83,7 @@ test "in any window, every warning shows and covers nothing that's needed, pause
 }
 
 test "the warning, the stalls ahead and the square each move at their own size of window" {
-  tab = open_in_window(1280, 800, has_touch_screen: false)
+  tab = open_quietly()
   open_walk(tab, 1, [0], 36)
   tab.click("Resume")
   for (width, height, warning_place, shows_stalls_ahead, is_square_on_top) in [
@@ -111,7 +112,7 @@ test "the warning, the stalls ahead and the square each move at their own size o
 }
 
 test "on an upright phone, a warning follows a scroll as far as the square goes, and no further" {
-  tab = open_in_window(320, 568)
+  tab = open_on_phone(320, 568)
   open_walk(tab, 1, [0], 36)
   tab.tap("Resume")
   for is_shown in [true, false] {
@@ -123,7 +124,7 @@ test "on an upright phone, a warning follows a scroll as far as the square goes,
 }
 
 test "a result or a setting that can't be saved is told of in the panel, and not on top of Trade" {
-  tab = open_in_window(320, 568)
+  tab = open_on_phone(320, 568)
   open_walk(tab, 1, [4, 14], 39)
   tab.tap("Resume")
   tab.set_storage_full(true)
