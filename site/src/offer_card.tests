@@ -1,3 +1,5 @@
+// What the offer card says and does. Where it is on the screen is in warnings.tests and
+// scrolling.tests.
 import test_tabs { css, wait }
 import ./tabs {
   at_receipt, browse, come_back_to, is_in_view, open_quietly, practice_from, text_of, walk_on,
@@ -174,16 +176,6 @@ test "a click that begins at one stall and ends at the next doesn't trade" {
   expect text_of(tab, ".purse") == "122 Gulls"
 }
 
-test "in any window, the purse, the offer, its buttons and a warning show without scrolling" {
-  set_time_limit(5m)
-  tab = browse()
-  tab.click("Trade")
-  walk_on(tab, 38)
-  parts = ".purse, .swap, .rounding, .buttons, .caution"
-  expect tab.count(css(parts)) == 5
-  expect windows_where(tab, window => not is_in_view(tab, parts, window)) == []
-}
-
 test "only a practice gives the old hand's advice, and only alongside an offer" {
   real = browse(browser: "another")
   walk_on(real, 4)
@@ -204,24 +196,6 @@ test "only a practice gives the old hand's advice, and only alongside an offer" 
   expect cards[1..] == ["Coming up: Nell", "Nell offers | The old hand would trade"]
   tab.click("Trade")
   expect text_of(tab, ".terms h2, .advice") == "Traded with Nell"
-}
-
-test "in any window, a practice opens with its mark, its advice and its buttons in view" {
-  set_time_limit(5m)
-  tab = at_receipt(1, [4, 14, 15, 16, 17, 21, 25, 34, 36])
-  parts = ".practice-mark, .paused, .purse, .advice, .swap, .rounding, .buttons, .caution"
-  wrong = windows_where(tab, window => {
-    practice_from(tab, 36)
-    is_right = tab.count(css(parts)) == 8
-      and is_in_view(tab, parts, window)
-      and not tab.overflows_horizontally(css(".terms"))
-    wait(1s)
-    tab.click("Back to my walk")
-    wait(1.5s)
-    not is_right
-  })
-
-  expect wrong == []
 }
 
 test "the buttons show their keys, except on a touch screen" {

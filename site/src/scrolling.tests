@@ -1,7 +1,7 @@
 // What shows after the page has been scrolled.
 import test_tabs { BoundingBox, BrowserTab, becomes_true, css, wait }
 import ./tabs {
-  is_in_view, open_on_phone, open_quietly, open_walk, practice_from, text_of, window_of,
+  is_in_view, is_within, open_on_phone, open_quietly, open_walk, practice_from, text_of, window_of,
   windows_where,
 }
 
@@ -15,7 +15,8 @@ fn scroll_to_the_end(tab: BrowserTab) {
 
 // A box that has been scrolled up behind the header is still in the window, but can't be seen.
 fn is_showing(tab: BrowserTab, selector: Str, window: BoundingBox) -> Bool {
-  is_in_view(tab, selector, window) and is_in_view(tab, selector, tab.bounding_box(css(".panel")))
+  panel = tab.bounding_box(css(".panel"))
+  tab.bounding_boxes(css(selector)).all(box => is_within(box, window) and is_within(box, panel))
 }
 
 test "on a phone on its side, a practice from a scrolled receipt shows its offer and advice" {
@@ -36,22 +37,23 @@ test "on a phone on its side, a practice from a scrolled receipt shows its offer
 
 type Way = start | watch | try_again | practice | resume | resume_by_key | come_back
 
-fn set_out_scrolled(tab: BrowserTab, way: Way) {
+// Opens the screen from which this way sets out.
+fn get_ready(tab: BrowserTab, way: Way) {
   match way {
-    :start | :watch => {
-      tab.store(:local, "walk/1", "")
-      tab.visit("/?day=1")
-    }
-    :try_again | :practice => open_walk(tab, 1, [4, 14], 40)
+    :start | :watch => {}
+    :try_again => open_walk(tab, 1, [4, 14], 40)
+    // A practice from the last of these trades has a warning.
+    :practice => open_walk(tab, 1, [4, 14, 15, 16, 17, 21, 25, 34, 36], 40)
     :resume | :resume_by_key | :come_back => open_walk(tab, 1, [4], 14)
   }
+}
 
-  scroll_to_the_end(tab)
+fn set_out(tab: BrowserTab, way: Way) {
   match way {
     :start => tab.tap("Start")
     :watch => tab.tap("Watch the old hand")
     :try_again => tab.tap("Try this day again")
-    :practice => practice_from(tab, 14)
+    :practice => practice_from(tab, 36)
     :resume => tab.tap("Resume")
     :resume_by_key => tab.press("p")
     :come_back => {
@@ -63,15 +65,40 @@ fn set_out_scrolled(tab: BrowserTab, way: Way) {
   wait(300ms)
 }
 
+// Goes back to that screen. Loading the page is slow, so this uses its buttons where it can.
+fn get_ready_again(tab: BrowserTab, way: Way) {
+  match way {
+    :start => {
+      tab.press("p")
+      tab.tap("Start over")
+    }
+    :watch => tab.tap("Stop watching")
+    :try_again => get_ready(tab, way)
+    :practice => {
+      wait(1s)
+      tab.tap("Back to my walk")
+    }
+    :resume | :resume_by_key => tab.press("p")
+    :come_back => {}
+  }
+}
+
 test "in any window, however it was scrolled, a walk starts, opens or resumes with its offer in view" {
   set_time_limit(5m)
   way = Way.all[each(0..Way.all.size)]
   tab = open_quietly(has_touch_screen: true)
+  get_ready(tab, way)
   wrong = windows_where(tab, window => {
-    set_out_scrolled(tab, way)
-    is_right = is_showing(tab, ".purse, .terms, .swap, .rounding, .buttons", window)
-      and is_in_view(tab, "header, .paused", window)
-    if way == :practice { tab.store(:local, "practice/1", "") }
+    scroll_to_the_end(tab)
+    set_out(tab, way)
+    if way == :practice {
+      expect tab.count(css(".practice-mark, .paused, .advice, .caution")) == 4
+    }
+
+    is_right = is_showing(tab, ".purse, .terms, .advice, .swap, .rounding, .buttons", window)
+      and is_in_view(tab, "header, .paused, .practice-mark, .caution", window)
+      and not tab.overflows_horizontally(css(".terms"))
+    get_ready_again(tab, way)
     not is_right
   })
 

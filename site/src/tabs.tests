@@ -147,10 +147,12 @@ pub fn window_of(width: Int, height: Int) -> BoundingBox {
 
 // Whether all that matches the selector lies wholly within the frame.
 pub fn is_in_view(tab: BrowserTab, selector: Str, frame: BoundingBox) -> Bool {
-  tab.bounding_boxes(css(selector)).all(box => {
-    frame.x <= box.x
-      and box.x + box.width <= frame.x + frame.width
-      and frame.y <= box.y
-      and box.y + box.height <= frame.y + frame.height
-  })
+  tab.bounding_boxes(css(selector)).all(box => is_within(box, frame))
+}
+
+pub fn is_within(box: BoundingBox, frame: BoundingBox) -> Bool {
+  frame.x <= box.x
+    and box.x + box.width <= frame.x + frame.width
+    and frame.y <= box.y
+    and box.y + box.height <= frame.y + frame.height
 }

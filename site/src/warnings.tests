@@ -1,11 +1,14 @@
-// Where the card's warnings go.
+// Where the warnings go, and that all that's needed to play shows beside them without scrolling.
 import test_tabs { BoundingBox, BrowserTab, css, wait }
 import ./tabs {
-  is_in_view, open_on_phone, open_quietly, open_walk, practice_from, text_of, walk_on, window_of,
-  windows_where,
+  is_in_view, is_within, open_on_phone, open_quietly, open_walk, practice_from, text_of, walk_on,
+  window_of, windows_where,
 }
 
 with test_tabs
+
+const two_warnings = "No trade was made, since Kofi's rate changed on the way. | "
+  + "Careful! There's no way back to Suns after this trade."
 
 fn is_covered(tab: BrowserTab, selector: Str) -> Bool {
   warnings = tab.bounding_boxes(css(".caution"))
@@ -22,10 +25,7 @@ test "on a small phone, two warnings leave Resume to be tapped" {
   tab.tap("Go and trade")
   wait(2s)
   tab.tap("Pause")
-  expect tab.texts(css(".caution")) == [
-    "No trade was made, since Kofi's rate changed on the way.",
-    "Careful! There's no way back to Suns after this trade.",
-  ]
+  expect text_of(tab, ".caution") == two_warnings
   expect is_in_view(tab, ".caution, .paused", window_of(width, height))
   expect not is_covered(tab, ".paused")
   tab.tap("Resume")
@@ -33,28 +33,19 @@ test "on a small phone, two warnings leave Resume to be tapped" {
   expect text_of(tab, ".purse, .terms h2, .swap") == "78 Moons | Kofi offers | 78 Moons → 68 Embers"
 }
 
-test "on a small phone on its side, a warning leaves the purse to be read" {
-  set_time_limit(120s)
-  (width, height) = each((640, 360), (667, 375))
-  tab = open_on_phone(width, height)
-  open_walk(tab, 1, [0], 36)
-  tab.tap("Resume")
-  expect text_of(tab, ".purse, .caution")
-    == "78 Moons | Careful! There's no way back to Suns after that trade."
-  expect is_in_view(tab, ".caution, .purse", window_of(width, height))
-  expect not is_covered(tab, ".purse")
-}
+const offer_parts = ".purse, .terms, .advice, .swap, .rounding, .buttons"
 
 // Whether every warning and all that's needed to play are in the window, with no warning on top.
 fn is_all_clear(tab: BrowserTab, window: BoundingBox) -> Bool {
-  needed = "header button, .paused, .practice-mark, .purse, .terms, .buttons"
   warnings = tab.bounding_boxes(css(".caution"))
-  is_in_view(tab, ".caution, {needed}", window)
-    and not is_covered(tab, "button, {needed}")
+  needed = tab.bounding_boxes(css("header button, .paused, .practice-mark, {offer_parts}"))
+  uncovered = needed + tab.bounding_boxes(css("button"))
+  (warnings + needed).all(box => is_within(box, window))
+    and not uncovered.any(box => warnings.any(warning => warning.overlaps(box)))
     and warnings.all(one => warnings.count(other => one.overlaps(other)) == 1)
 }
 
-test "in any window, every warning shows and covers nothing that's needed, paused or not" {
+test "in any window, the offer and every warning show, and nothing needed is covered, paused or not" {
   set_time_limit(5m)
   (has_touch_screen, is_practice) = (each(true, false), each(false, true))
   tab = open_quietly(has_touch_screen: has_touch_screen)
@@ -70,12 +61,19 @@ test "in any window, every warning shows and covers nothing that's needed, pause
 
   // These lead to each of the five warnings, and to the only two that can come together.
   var wrong = List<(Text, Int, Int)>()
-  for (key, count) in [("", 1), ("g", 2), ("p", 2), ("p right", 1), ("right", 1)] {
-    for it in key.words() { tab.press(it) }
+  for (keys, warnings, has_sum) in [
+    ("", "Careful! There's no way back to Suns after that trade.", true),
+    ("g", two_warnings, true),
+    ("p", two_warnings, true),
+    ("p right", "Last chance! Trade here, or you can't get back to Suns.", true),
+    ("right", "There's no way back to Suns before the bell.", false),
+  ] {
+    for key in keys.words() { tab.press(key) }
     wait(2s)
-    expect tab.count(css(".caution")) == count
+    expect text_of(tab, ".caution") == warnings
+    expect tab.count(css(".purse, .buttons, .swap, .rounding")) == if has_sum { 4 } else { 2 }
     for (width, height) in windows_where(tab, window => not is_all_clear(tab, window)) {
-      wrong.push((key, width, height))
+      wrong.push((keys, width, height))
     }
   }
 
