@@ -48,14 +48,12 @@ tested claim @walk.market.news == @day.news
 tested claim (@phase == :closed) == @walk.market.is_closed()
 
 // No errand outlasts a pause or the day, and the old hand is never sent on one.
-tested claim @walk.errand is none or (@phase == :walking and not @is_watching)
+tested claim @walk.errand.ahead() is none or (@phase == :walking and not @is_watching)
 
 // The walk changes in every frame, so views that don't move follow these.
 pub live market = @walk.market
 pub live is_alongside = @walk.is_alongside()
 pub live errand = @walk.errand
-pub live is_errand_spent = @walk.is_errand_spent()
-pub live missed = @walk.missed
 
 pub live can_trade =
   @phase == :walking and not @is_watching and @is_alongside and @market.offer() is not none
@@ -207,7 +205,7 @@ pub fn hurry() {
 }
 
 pub fn pause() {
-  claim @walk.errand is none
+  claim @walk.errand.ahead() is none
 
   @walk.call_off_errand()
   if @phase == :walking { @phase = :paused }

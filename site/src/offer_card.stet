@@ -17,7 +17,7 @@ pub view OfferCard() {
 
   <section class="offer" class.open={game.can_trade} aria-label="The offer">
     <div class="terms" aria-live={if game.pace == :browse { "polite" } else { "off" }}>
-      if game.errand is some(errand) {
+      if game.errand.ahead() is some(errand) {
         <OnTheWay market={@market} errand={errand}/>
       } else if @market.offer() is some(offer) {
         <div class="heading">
@@ -65,7 +65,7 @@ pub view OfferCard() {
     </div>
     <div class="room-for-cautions">
       <div class="cautions" class.follows={game.phase == :walking} role="status">
-        if game.missed?.stop == @market.stop and not @market.has_traded_here() {
+        if game.errand is :missed(_) {
           <p class="caution">"No trade was made, since {@changer}'s rate changed on the way."</p>
         }
         if not game.is_watching and outlook.warning(@market) is some(warning) {
@@ -101,7 +101,7 @@ view OnTheWay(market: Market, errand: Trade) {
     <h2>"Going to {changer}"</h2>
     <GoButton ahead={errand}/>
   </div>
-  if game.is_errand_spent {
+  if game.errand is :spent(_) {
     <p class="verdict">"{changer} has rechalked, so you'll get there without trading."</p>
   } else {
     <OfferAhead market={market} ahead={errand}/>

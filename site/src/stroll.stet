@@ -25,18 +25,40 @@ const hurried_seconds_per_stop = 0.5
 // A stutter shouldn't cost the player an offer, so a longer gap counts as this many seconds.
 pub const longest_frame = 0.1
 
+// What has come of a press of Go and trade. Each case holds the trade as it was shown at the press.
+pub type Errand =
+  // There's been no press, or the last one is over.
+  | idle
+  // The walker is hurrying to make this trade.
+  | going(Trade)
+  // That stall's board has shown another rate since, so the walker will get there without trading.
+  | spent(Trade)
+  // The walker got there without trading, and hasn't yet traded by hand or left.
+  | missed(Trade)
+
+// The trade that the walker is on the way to, whether or not it will be made.
+pub fn Errand.ahead(self) -> Trade? {
+  match self {
+    :going(trade) | :spent(trade) => trade
+    :idle | :missed(_) => none
+  }
+}
+
+fn Errand.at_next_stop(self, market: Market) -> Errand {
+  match self {
+    :going(trade) if market.offer_at(trade.stop) != trade.exchange => :spent(trade)
+    :missed(_) => :idle
+    else => self
+  }
+}
+
 pub type Stroll {
   pub readonly market: Market,
   // How much of this stop has passed, from 0 to 1.
   pub readonly stride: F64 = 0.0,
-  // The walker hurries until alongside this stop.
-  hurry_to: Int = -1,
-  // The trade that Go and trade is on its way to make, just as it was shown at the press.
-  pub readonly errand: Trade? = none,
-  // Whether that stall's board has shown any other rate for the purse since the press.
-  has_rate_changed: Bool = false,
-  // The latest errand that got to its stall and made no trade.
-  pub readonly missed: Trade? = none,
+  // After Walk on, the walker hurries until alongside this stop.
+  walk_on_to: Stop? = none,
+  pub readonly errand: Errand = :idle,
 }
   // Even a walk that was brought back is one that the rules allow.
   claim is_reachable(@market)
@@ -52,28 +74,32 @@ pub type Stroll {
     if @is_alongside() and @market.offer() is some(offer) { old @market.offer() == offer }
   }
   // An errand hurries to a stall that takes the purse, and passes none that does.
-  claim if @errand is some(it) {
-    @hurry_to == it.stop
+  claim if @errand.ahead() is some(it) {
+    @hurry_to() == it.stop
       and it.stop < closing_stop
       and @market.takes_the_purse(it.stop)
       and every stop in @market.stop..it.stop { not @market.takes_the_purse(stop) }
   }
+  // It takes the place of any Walk on, so calling it off leaves no hurry.
+  claim @errand.ahead() is none or @walk_on_to is none
   // It begins only alongside a stall, as the offer that's ahead there, and is never altered.
   claim every method {
-    @errand is none
-      or @errand == old @errand
-      or (old @errand is none and old @is_alongside() and @errand == old @market.offer_ahead())
+    @errand.ahead() is none
+      or @errand.ahead() == old @errand.ahead()
+      or (old @errand.ahead() is none
+        and old @is_alongside()
+        and @errand.ahead() == old @market.offer_ahead())
   }
   // Any trade ends it, so one press can't make two.
-  claim every method { @market.trades == old @market.trades or @errand is none }
+  claim every method { @market.trades == old @market.trades or @errand is :idle }
   // Until it's spent, its offer is the one on that stall's board.
-  claim if @errand is some(it) {
-    @is_errand_spent() or @market.offer_at(it.stop) == it.exchange
-  }
+  claim if @errand is :going(it) { @market.offer_at(it.stop) == it.exchange }
   // Once the card has said that it won't trade, it says so for as long as the errand lasts.
   claim every method {
-    if old @is_errand_spent() and @errand is not none { @is_errand_spent() }
+    if old @errand is :spent(_) { @errand is not :going(_) }
   }
+  // The card says that no trade was made only at that stall, and only while it's true.
+  claim if @errand is :missed(it) { it.stop == @market.stop and not @market.has_traded_here() }
 
 pub fn Stroll.new(news: [News]) -> Stroll {
   claim identical(result.market, Market(news)) and not result.is_alongside()
@@ -93,16 +119,23 @@ pub fn Stroll.time(self) -> F64 { F64(@market.stop) + @stride }
 
 // At a browsing pace, the walker waits at every stall until told to walk on.
 pub fn Stroll.is_waiting(self, pace: Pace) -> Bool {
-  pace == :browse and @stride >= counter and @hurry_to <= @market.stop
+  pace == :browse and @stride >= counter and not @is_hurrying()
+}
+
+fn Stroll.hurry_to(self) -> Stop? { @errand.ahead()?.stop else @walk_on_to }
+
+fn Stroll.is_hurrying(self) -> Bool {
+  goal = @hurry_to() else return false
+  goal > @market.stop or (goal == @market.stop and not @is_alongside())
 }
 
 pub fn Stroll.advance(edit self, seconds: F64, pace: Pace) {
   claim @market.purse == old @market.purse and @market.trades == old @market.trades
-  claim @errand == old @errand
+  claim @errand.ahead() == old @errand.ahead()
 
   // An errand is spent by another rate on its board, and by nothing else.
-  claim if @errand is some(it) {
-    @is_errand_spent() == (old @is_errand_spent() or @market.offer_at(it.stop) != it.exchange)
+  claim if @errand.ahead() is some(it) {
+    (@errand is :spent(_)) == (old @errand is :spent(_) or @market.offer_at(it.stop) != it.exchange)
   }
 
   // However long a frame takes, it moves on by one stop at most, to the start of the open ground.
@@ -114,34 +147,33 @@ pub fn Stroll.advance(edit self, seconds: F64, pace: Pace) {
   claim if @market.stop != old @market.stop { old @stride >= counter or seconds > longest_frame }
 
   // The walk stands still only at the bell, or while a browser waits at a counter.
-  spec stands_still = old @market.is_closed()
-    or (pace == :browse and old @stride >= counter and old @hurry_to <= old @market.stop)
+  spec is_told_to_go_on = old @hurry_to() is some(goal) and goal > old @market.stop
+  spec stands_still =
+    old @market.is_closed() or (pace == :browse and old @stride >= counter and not is_told_to_go_on)
   claim if stands_still { identical(self, old self) }
   claim if not stands_still and 0.001 <= seconds <= longest_frame and 0.0 <= old @stride <= 1.0 {
     @market.stop == old @market.stop + 1 or @stride > old @stride
   }
 
   if @market.is_closed() or @is_waiting(pace) { return }
-  @stride += seconds / @seconds_per_stop(pace)
+  @stride += seconds
+    / (if @is_hurrying() { hurried_seconds_per_stop } else { pace.seconds_per_stop })
   if @stride >= 1.0 {
     @market.walk_on()
     @stride = 0.0
-    if @errand is some(it) and @market.offer_at(it.stop) != it.exchange { @has_rate_changed = true }
+    @errand = @errand.at_next_stop(@market)
   }
-}
 
-fn Stroll.seconds_per_stop(self, pace: Pace) -> F64 {
-  is_hurrying = @hurry_to > @market.stop or (@hurry_to == @market.stop and not @is_alongside())
-  if is_hurrying { hurried_seconds_per_stop } else { pace.seconds_per_stop }
+  if not @is_hurrying() { @walk_on_to = none }
 }
 
 // Hurries to the next stall. From open ground that's the one just ahead, so it can't be missed.
 pub fn Stroll.hurry(edit self) {
   claim identical(@market, old @market)
-  claim if old @errand is not none { identical(self, old self) }
+  claim if old @errand.ahead() is not none { identical(self, old self) }
 
-  if @errand is not none { return }
-  @hurry_to = @market.stop + (if @is_alongside() { 1 } else { 0 })
+  if @errand.ahead() is not none { return }
+  @walk_on_to = @market.stop + (if @is_alongside() { 1 } else { 0 })
 }
 
 pub fn Stroll.press(edit self, shown: Exchange) -> Bool {
@@ -152,69 +184,63 @@ pub fn Stroll.press(edit self, shown: Exchange) -> Bool {
   }
 
   if not (@is_alongside() and @market.accept(shown)) { return false }
-  @errand = none
+  @errand = :idle
   true
 }
 
 pub fn Stroll.can_go(self) -> Bool {
-  @errand is none and @is_alongside() and @market.offer_ahead() is not none
+  @errand.ahead() is none and @is_alongside() and @market.offer_ahead() is not none
 }
 
 // Sets off to make the trade that the player was shown, provided that it's still the one ahead.
 pub fn Stroll.go(edit self, shown: Trade) {
-  spec sets_off = old @errand is none and old @is_alongside() and old @market.offer_ahead() == shown
-  claim if sets_off {
-    @errand == shown and not @is_errand_spent()
-  } else {
-    identical(self, old self)
-  }
-
+  spec sets_off =
+    old @errand.ahead() is none and old @is_alongside() and old @market.offer_ahead() == shown
+  claim if sets_off { @errand == :going(shown) } else { identical(self, old self) }
   claim identical(@market, old @market) and identical(@stride, old @stride)
 
   if not @can_go() or @market.offer_ahead() != shown { return }
-  @errand = shown
-  @has_rate_changed = false
-  @hurry_to = shown.stop
+  @errand = :going(shown)
+  @walk_on_to = none
 }
-
-// Whether the errand will end without a trade. The card says so just when this is true.
-pub fn Stroll.is_errand_spent(self) -> Bool { @errand is not none and @has_rate_changed }
 
 // Ends the errand if the walker has come alongside its stall, and returns the trade if it's made.
 // There's none if the rate changed on the way, even if it has changed back.
 pub fn Stroll.finish_errand(edit self) -> Exchange? {
-  spec is_there = old @errand?.stop == old @market.stop and old @is_alongside()
-  claim if is_there { @errand is none } else { identical(self, old self) }
+  spec is_there = old @errand.ahead()?.stop == old @market.stop and old @is_alongside()
+  claim if is_there {
+    @errand.ahead() is none and not @is_hurrying()
+  } else {
+    identical(self, old self)
+  }
+
   claim (result is not none)
-    == (is_there and not old @is_errand_spent() and old @market.offer() == old @errand?.exchange)
-  claim identical(@stride, old @stride) and @hurry_to == old @hurry_to
+    == (is_there and old @errand is :going(it) and old @market.offer() == it.exchange)
+  claim identical(@stride, old @stride)
 
   // The card's word is kept.
-  claim if old @is_errand_spent() { result is none }
+  claim if old @errand is :spent(_) { result is none }
 
   // The player never gets a stall, a rate or a purse other than those that they pressed for.
   claim if result is some(made) {
-    old @errand == Trade { stop: @market.stop, exchange: made }
+    old @errand.ahead() == Trade { stop: @market.stop, exchange: made }
       and @market.is_one_trade_after(old @market)
       and @market.purse == made.received
   } else {
     identical(@market, old @market)
   }
 
-  planned = copy try @errand
+  planned = try @errand.ahead()
   if @market.stop != planned.stop or not @is_alongside() { return none }
-  if not @is_errand_spent() and @press(planned.exchange) { return planned.exchange }
-  @errand = none
-  @missed = planned
+  if @errand is :going(_) and @press(planned.exchange) { return planned.exchange }
+  @errand = :missed(planned)
   none
 }
 
 pub fn Stroll.call_off_errand(edit self) {
-  claim @errand is none and identical(@market, old @market)
+  claim @errand.ahead() is none and identical(@market, old @market)
 
-  if @errand is none { return }
-  @errand = none
-  @hurry_to = -1
+  if @errand.ahead() is not none { @errand = :idle }
 }
 
 // How far a walk has got. With the day's news, this is all that it takes to bring it back.

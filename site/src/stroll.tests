@@ -169,12 +169,12 @@ test "an errand is refused on open ground, and for any trade but the one that's 
   var walk = Stroll { market: played([], [], until: 1) }
   nells = walk.market.offer_ahead() else panic("Nell takes Suns")
   walk.go(nells)
-  expect walk.errand is none
+  expect walk.errand is :idle
 
   // A lap later Nell's board is the same, but it's another visit.
   walk = alongside([], [], 11)
   walk.go(nells)
-  expect walk.errand is none and walk.market.offer_ahead()?.exchange == nells.exchange
+  expect walk.errand is :idle and walk.market.offer_ahead()?.exchange == nells.exchange
 }
 
 test "an errand makes no trade at a rate that has changed, for better or for worse" {
@@ -185,7 +185,7 @@ test "an errand makes no trade at a rate that has changed, for better or for wor
   walk.obey(:go)
   walk.run(60.0, :browse)
   expect walk.progress() == Progress { traded_at: [], stop: 14, is_alongside: true }
-  expect walk.errand is none and walk.missed?.exchange.received.coins == 86
+  expect walk.errand is :missed(planned) and planned.exchange.received.coins == 86
   expect walk.market.offer()?.received.coins == coins
 }
 
@@ -196,7 +196,7 @@ test "an errand makes no trade at a rate that has changed and come back" {
   walk.obey(:go)
   walk.run(60.0, :browse)
   expect walk.progress() == Progress { traded_at: [], stop: 14, is_alongside: true }
-  expect walk.errand is none and walk.missed?.exchange == walk.market.offer()
+  expect walk.errand is :missed(planned) and planned.exchange == walk.market.offer()
 }
 
 test "an errand still trades if the board is rechalked with the same rate" {
@@ -213,6 +213,13 @@ test "calling off an errand ends its hurry, but leaves that of a plain Walk on" 
   walk.obey(:pause)
   walk.run(60.0, :browse)
   expect walk.progress() == Progress { traded_at: [], stop: reached, is_alongside: true }
+}
+
+test "calling off an errand also ends a Walk on that was pressed before it" {
+  var walk = alongside([], [], 1)
+  for press in [Press.walk_on, :go, :pause] { walk.obey(press) }
+  walk.run(60.0, :browse)
+  expect walk.progress() == Progress { traded_at: [], stop: 1, is_alongside: true }
 }
 
 test "after any presses, each errand has made at most the trade that it named, as if by hand" (
@@ -246,6 +253,6 @@ test "after any presses, each errand has made at most the trade that it named, a
       expect made.is_empty()
     }
 
-    expect walk.errand == named
+    expect walk.errand.ahead() == named
   }
 }
