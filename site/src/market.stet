@@ -184,24 +184,16 @@ pub fn Market.offer_at(self, stop: Stop) -> Exchange? {
 
 // Makes the trade that the player was shown, provided that it still stands.
 pub fn Market.accept(edit self, shown: Exchange) -> Bool {
-  spec here = (old @stop) % stall_count
   claim result == (old @offer() == shown)
   claim if result { @is_one_trade_after(old self) } else { identical(self, old self) }
-  claim if result { @purse == shown.received }
+
+  // These two follow from that rule. They stay because they go by what the player is offered next,
+  // and so would catch a slip in the rule: the rate that was taken is lower, and a second press
+  // can't swap the purse straight back.
   claim if result {
-    @trades == old @trades + [Trade { stop: @stop, exchange: shown }]
+    (@board_at(@stop).quote(shown.paid.currency)?.rate else shown.rate) < shown.rate
   }
 
-  claim @stop == old @stop and @news == old @news
-
-  // This changer lowers the rate that was taken, and nobody else touches a board.
-  claim if result {
-    (@boards[here].quote(shown.paid.currency)?.rate else shown.rate) < shown.rate
-  }
-
-  claim every i in 0..stall_count { i == here or @boards[i] == (old @boards)[i] }
-
-  // A second press can't swap the purse straight back.
   claim if result { @offer() is none }
 
   if @offer() != shown { return false }
@@ -214,15 +206,6 @@ pub fn Market.accept(edit self, shown: Exchange) -> Bool {
 // Moves the player on to the next stall, and the runners on with their news.
 pub fn Market.walk_on(edit self) {
   claim if old @is_closed() { identical(self, old self) } else { @is_one_stop_after(old self) }
-  claim @stop == min(old @stop + 1, closing_stop)
-  claim @purse == old @purse and @trades == old @trades and @news == old @news
-
-  // A board changes only at the moment when news of one of its currencies reaches it.
-  claim every i in 0..stall_count {
-    @boards[i] == (old @boards)[i] or any item in @news {
-      item.concerns(Stall.all[i]) and item.reaches(Stall.all[i]) == @stop
-    }
-  }
 
   if @is_closed() { return }
   next = @stop + 1
@@ -232,9 +215,6 @@ pub fn Market.walk_on(edit self) {
 
 fn after_news(board: Board, news: [News], stop: Stop) -> Board {
   claim has_heard(result, board, news, stop)
-  claim result == board or any item in news {
-    item.concerns(board.stall) and item.reaches(board.stall) == stop
-  }
 
   var revised = board
   for item in news {

@@ -80,7 +80,11 @@ pub type Stroll {
       and @market.takes_the_purse(it.stop)
       and every stop in @market.stop..it.stop { not @market.takes_the_purse(stop) }
   }
-  // It takes the place of any Walk on, so calling it off leaves no hurry.
+  // That stall's one deal is still to be made.
+  claim if @errand.ahead() is some(it) {
+    every trade in @market.trades { trade.stop < it.stop }
+  }
+  // An errand takes the place of any Walk on, so calling it off leaves no hurry.
   claim @errand.ahead() is none or @walk_on_to is none
   // It begins only alongside a stall, as the offer that's ahead there, and is never altered.
   claim every method {
@@ -178,9 +182,10 @@ pub fn Stroll.hurry(edit self) {
 
 pub fn Stroll.press(edit self, shown: Exchange) -> Bool {
   claim result == (old @is_alongside() and old @market.offer() == shown)
-  claim if result { @market.purse == shown.received } else { identical(self, old self) }
   claim if result {
     @market.is_one_trade_after(old @market) and @stride == old @stride
+  } else {
+    identical(self, old self)
   }
 
   if not (@is_alongside() and @market.accept(shown)) { return false }
@@ -214,18 +219,16 @@ pub fn Stroll.finish_errand(edit self) -> Exchange? {
     identical(self, old self)
   }
 
-  claim (result is not none)
-    == (is_there and old @errand is :going(it) and old @market.offer() == it.exchange)
   claim identical(@stride, old @stride)
 
-  // The card's word is kept.
-  claim if old @errand is :spent(_) { result is none }
+  // A spent errand never trades, as the card has said.
+  claim (result is not none)
+    == (is_there and old @errand is :going(it) and old @market.offer() == it.exchange)
 
   // The player never gets a stall, a rate or a purse other than those that they pressed for.
   claim if result is some(made) {
     old @errand.ahead() == Trade { stop: @market.stop, exchange: made }
       and @market.is_one_trade_after(old @market)
-      and @market.purse == made.received
   } else {
     identical(@market, old @market)
   }
