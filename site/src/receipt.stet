@@ -59,7 +59,7 @@ pub fn Receipt.new(market: Market) -> Receipt {
   claim stays_away(market.trades, result.open_from, market.trades.size)
 
   (loops, open_from) = home_loops(market.trades)
-  Receipt { trades: market.trades, loops, open_from, total: replay(market.trades) }
+  Receipt { trades: market.trades, loops, open_from, total: recompute_total(market.trades) }
 }
 
 spec fn is_true_of(found: Loop, trades: [Trade]) -> Bool {
@@ -77,7 +77,7 @@ spec fn stays_away(trades: [Trade], from: Int, to: Int) -> Bool {
 
 // Works the purse out again from the opening one and the rates, as someone checking the receipt
 // would. It doesn't look at how many coins any trade says that it gave.
-fn replay(trades: [Trade]) -> Purse {
+fn recompute_total(trades: [Trade]) -> Purse {
   proved require is_unbroken(trades)
   claim result == purse_before(trades, trades.size)
 

@@ -3,7 +3,8 @@ import json { Json }
 import ./coins { Exchange }
 import ./market { Market, Stop, Trade, closing_stop }
 import ./news { News }
-import ./replay { is_reachable, is_where_they_stood, replay, rewind, trade_stops }
+import ./replay { is_reachable, replay, trade_stops }
+import ./rewind { is_where_they_stood, rewind }
 
 pub table Pace | label: Str | seconds_per_stop: F64 | hint: Str {
   browse       | "Browse"   | 1.6                   | "You wait at each stall, for as long as you like."

@@ -2,10 +2,8 @@
 import ./coins { Exchange, Purse }
 import ./market { Market, Stop, Trade }
 import ./old_hand
-import ./replay {
-  has_traded_at, is_on_the_way, is_reachable, is_where_they_stood, moved_on,
-  same_choice_same_market, trade_stops,
-}
+import ./replay { has_traded_at, is_reachable, moved_on, trade_stops }
+import ./rewind { is_on_the_way, is_where_they_stood, same_choice_same_market }
 import ./stroll { Stroll }
 
 // An offer where the player chose otherwise than the old hand would have.
