@@ -30,13 +30,13 @@ claim before Stroll.advance(_, seconds, _) { not (seconds > longest_frame) }
 claim never uses Stroll.advance except [game.walk_to_the_bell]
 
 // A walk that has a trade in it is forgotten only if the player agrees.
-claim before kept.forget(_) {
+claim before kept.forget_real(_) {
   game.has_trades_to_lose returned false or dialog.confirm returned true
 }
 
 // Only these change a day's walk or the ledger, and each is proved not to do so in a practice.
-claim never uses kept.keep except [game.keep_real]
-claim never uses kept.forget except [game.start_over]
+claim never uses kept.keep_real except [game.keep_move, game.keep_pace]
+claim never uses kept.forget_real except [game.start_over]
 claim never uses Ledger.record except [game.record_result]
 
 type Sheet = ledger | help
@@ -99,7 +99,7 @@ fn come_back() {
 view Page() {
   <main
     class="dark phase-{game.phase.name}"
-    class.practice={game.practice is not none}
+    class.practice={game.mode is :practice(_)}
     on.keydown={hear_key(event)}
   >
     <Header/>
@@ -107,16 +107,16 @@ view Page() {
       <Square/>
       if game.phase == :closed {
         <Tray/>
-      } else if game.practice is not none {
+      } else if game.mode is :practice(_) {
         <p class="practice-mark" role="status">"Practice"</p>
       }
       if game.phase == :paused {
         <div class="paused">
           <button class="primary" autofocus on.click={game.resume()}>"Resume"</button>
-          if game.practice is none {
-            <button on.click={ask_to_start_over()}>"Start over"</button>
-          } else {
+          if game.mode is :practice(_) {
             <BackToMyWalk/>
+          } else {
+            <button on.click={ask_to_start_over()}>"Start over"</button>
           }
         </div>
       }
@@ -125,8 +125,8 @@ view Page() {
       match game.phase {
         :welcome => <Welcome/>
         // One receipt can lead straight to another, whose outcome has to take the focus afresh.
-        :closed => if game.practice is some(practice) {
-          <PracticeOutcome key={game.day.number} real_purse={practice.real_purse}/>
+        :closed => if game.mode is :practice(real) {
+          <PracticeOutcome key={game.day.number} real_purse={real.purse}/>
         } else {
           <Outcome key={paper_title("receipt")}/>
         }
@@ -193,12 +193,10 @@ view Tool(label: Str, icon: icons.Drawing, ...button) {
 }
 
 fn paper_title(contents: Str) -> Text {
-  whose = if game.is_watching {
-    "The old hand's"
-  } else if game.practice is none {
-    "Your"
-  } else {
-    "Practice"
+  whose = match game.mode {
+    :real(_) => "Your"
+    :watching => "The old hand's"
+    :practice(_) => "Practice"
   }
 
   "{whose} {contents} for day {game.day.number}"

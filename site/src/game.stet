@@ -3,62 +3,45 @@ import router
 import storage
 import ./coins { Exchange, Purse }
 import ./days { Day, DayNumber }
-import ./kept { Left, Origin }
+import ./kept
 import ./ledger { Ledger }
 import ./market { Stop, Trade }
 import ./old_hand
+import ./outing { Mode, Outing }
 import ./receipt { Receipt }
 import ./sound
 import ./stroll { Pace, Stroll, counter, longest_frame }
 
 pub type Phase = welcome | walking | paused | closed
 
-// A practice has a pace of its own, and `real_purse` is how the player's real walk ended.
-pub data Practice { origin: Origin, real_purse: Purse, pace: Pace }
-
-// The walk that's showing is the player's real one, the old hand's, or a practice.
-type Mode = real | watching | practicing(Practice)
-
 pub live ledger = storage.slot("ledger", Ledger {}, shows_notice: false)
-live last_pace = storage.slot("pace", Pace.stroll, shows_notice: false)
 
 pub var day = Day(day_to_open())
-pub var walk = Stroll(@day.news)
+pub var outing = Outing { walk: Stroll(@day.news), pace: kept.last_pace.value, mode: :real(0) }
 pub var phase = Phase.welcome
-
-// This is the tab's own, so a choice in another tab can't put a clock on this walk.
-var real_pace = @last_pace.value
-pub live pace = @practice?.pace else @real_pace
-
-// This is when the real walk set out, by which a practice knows it again.
-var began = 0
-
-var mode = Mode.real
-pub live is_watching = @mode is :watching
-pub live practice: Practice? = if @mode is :practicing(it) { it } else { none }
-
-fn is_real() -> Bool { @mode is :real }
 
 // This is true while the turning points show in the receipt's place.
 pub var is_going_over = false
 
 // The walk is always through the news of the day that's named, and its result is shown only at the
 // bell.
-tested claim @walk.market.news == @day.news
-tested claim (@phase == :closed) == @walk.market.is_closed()
+tested claim @outing.walk.market.news == @day.news
+tested claim (@phase == :closed) == @outing.walk.market.is_closed()
 
 // No errand outlasts a pause or the day, and the old hand is never sent on one.
-tested claim @walk.errand.ahead() is none or (@phase == :walking and not @is_watching)
+tested claim @outing.walk.errand.ahead() is none or (@phase == :walking and @mode is not :watching)
 
 // The walk changes in every frame, so views that don't move follow these.
-pub live market = @walk.market
-pub live is_alongside = @walk.is_alongside()
-pub live errand = @walk.errand
+pub live mode = @outing.mode
+pub live pace = @outing.pace
+pub live market = @outing.walk.market
+pub live is_alongside = @outing.walk.is_alongside()
+pub live errand = @outing.walk.errand
 
 pub live can_trade =
-  @phase == :walking and not @is_watching and @is_alongside and @market.offer() is not none
+  @phase == :walking and @mode is not :watching and @is_alongside and @market.offer() is not none
 
-pub live can_go = @phase == :walking and not @is_watching and @walk.can_go()
+pub live can_go = @phase == :walking and @mode is not :watching and @outing.walk.can_go()
 
 fn day_in_address() -> DayNumber? { DayNumber.of(try router.query("day")?.to_int()) }
 
@@ -66,40 +49,43 @@ fn day_to_open() -> DayNumber {
   day_in_address() else kept.day_to_finish() else @ledger.value.first_day_to_win()
 }
 
-task show_first_day { show_day() }
+task show_first_day { reopen_day() }
 
 // Opens the address's day as a newly loaded page would, from all that's kept by now.
 pub fn open_afresh() {
   kept.drop_outdated()
-  @last_pace.read_again()
-  @real_pace = @last_pace.value
-  open_day(day_to_open())
+  kept.last_pace.read_again()
+  open(Day(day_to_open()), kept.last_pace.value)
 }
 
-pub fn open_day(number: DayNumber) {
-  @day = Day(number)
-  show_day()
-}
+// The pace in use is this tab's own, so a choice in another tab can't put a clock on a walk here.
+pub fn open_day(number: DayNumber) { open(Day(number), @outing.pace_in_use()) }
 
-// Shows the day as the player left it. The address names it, so that a reload stays there.
-fn show_day() {
-  set_out(:welcome)
+pub fn reopen_day() { open(@day, @outing.pace_in_use()) }
+
+// Shows a day as the player left it, and its real walk's pace is then the one that was last in use.
+// A day with no walk opens at its welcome, at `pace`.
+fn open(opened: Day, pace: Pace) {
+  @day = opened
   if day_in_address() != @day.number { router.replace("?day={@day.number}") }
-  real = kept.find(@day) else return
-  @walk = real.walk
-  @began = real.began
-  set_pace(real.pace)
-  if kept.find_practice(@day, real) is some((practiced, its_pace)) {
-    enter_practice(practiced, its_pace)
+  if kept.find(@day) is some(left) {
+    kept.keep_last_pace(left.pace_in_use())
+    show(left, if left.walk.market.is_closed() { :closed } else { :paused })
+  } else {
+    show(Outing { walk: Stroll(@day.news), pace, mode: :real(0) }, :welcome)
   }
-
-  if @walk.market.is_closed() { show_receipt() } else { open_paused() }
 }
 
-action open_paused() {
-  restart if running
+fn show(shown: Outing, phase: Phase) {
+  @outing = shown
+  @phase = phase
+  @is_going_over = false
+  if phase == :paused { scroll_once_drawn() }
+  if phase == :closed { let_late_clicks_pass() }
+}
 
-  @phase = :paused
+action scroll_once_drawn() {
+  restart if running
 
   // After a reload or Back, the page's old scroll is put back first.
   _ = await Window.next_frame()
@@ -113,69 +99,53 @@ fn scroll_to_the_offer() {
 }
 
 pub fn start() {
-  set_out(:walking)
-  @began = Clock.now().ms()
-  keep_walk()
+  set_out(:real(Clock.now().ms()))
+  keep_move()
+}
+
+pub fn watch() { set_out(:watching) }
+
+fn set_out(mode: Mode) {
+  show(Outing { walk: Stroll(@day.news), pace: @outing.pace_in_use(), mode }, :walking)
 }
 
 // The walk that's kept may be another tab's, and starting over forgets that too.
 pub fn has_trades_to_lose() -> Bool {
-  if @is_watching { return false }
-  not @walk.market.trades.is_empty()
-    or (kept.find(@day) is some(left) and not left.walk.market.trades.is_empty())
+  if @mode is :watching { return false }
+  not @outing.walk.market.trades.is_empty()
+    or (kept.find_real(@day) is some(left) and not left.walk.market.trades.is_empty())
 }
 
 // Starting over from the old hand's walk only stops the watching.
 pub fn start_over() {
-  claim if old @mode is not :real { kept.forget never called }
+  claim if old @outing.mode is not :real(_) { kept.forget_real never called }
 
-  if is_real() { kept.forget(@day.number) }
-  show_day()
+  if @outing.mode is :real(_) { kept.forget_real(@day.number) }
+  reopen_day()
 }
 
 // This follows each move. A tab that's merely left open can't overwrite one that's being played.
-fn keep_walk() {
-  if is_real() { keep_real(real_walk()) }
-  if @practice is some(it) { kept.keep_practice(@day, it.origin, @walk, it.pace) }
-  if not @is_watching { kept.mark_last_walked(@day.number) }
+fn keep_move() {
+  claim if old @outing.mode is not :real(_) { kept.keep_real never called }
+
+  kept.keep(@day, @outing)
+  mark_day_walked()
 }
 
-fn keep_real(left: Left) {
-  proved require @mode is :real
-
-  kept.keep(@day.number, left)
+fn mark_day_walked() {
+  if @mode is not :watching { kept.mark_last_walked(@day.number) }
 }
-
-fn real_walk() -> Left { Left { walk: @walk, pace: @real_pace, began: @began } }
-
-pub fn watch() { set_out(:walking, mode: :watching) }
 
 // Goes back to this stall of the walk whose receipt is showing, which may itself be a practice.
 pub fn practice_from(stop: Stop) {
-  enter_practice(@walk.rewound(stop), :browse)
-  open_paused()
-  @is_going_over = false
-  keep_walk()
-}
-
-// A practice of a practice still comes from the same real walk.
-fn enter_practice(practiced: Stroll, its_pace: Pace) {
-  origin = @practice?.origin else real_walk().origin()
-  real_purse = @practice?.real_purse else @walk.market.purse
-  @mode = :practicing(Practice { origin, real_purse, pace: its_pace })
-  @walk = practiced
+  real = @outing.real_walk() else panic("the old hand's receipt has no practice")
+  show(Outing { walk: @outing.walk.rewound(stop), pace: :browse, mode: :practice(real) }, :paused)
+  keep_move()
 }
 
 pub fn back_to_my_walk() {
   kept.forget_practice(@day.number)
-  show_day()
-}
-
-fn set_out(phase: Phase, mode: Mode = :real) {
-  @walk = Stroll(@day.news)
-  @phase = phase
-  @mode = mode
-  @is_going_over = false
+  reopen_day()
 }
 
 pub fn turn_receipt_over() { @is_going_over = not @is_going_over }
@@ -185,55 +155,50 @@ pub fn trade(shown: Exchange) {
 }
 
 pub fn go_and_trade(shown: Trade) {
-  if @can_go { @walk.go(shown) }
+  if @can_go { @outing.walk.go(shown) }
 }
 
 fn press(shown: Exchange) {
-  if @walk.press(shown) { after_trade(shown) }
+  if @outing.walk.press(shown) { after_trade(shown) }
 }
 
 fn after_trade(made: Exchange) {
-  keep_walk()
+  keep_move()
   sound.coins()
-  if made.received.is_home() and Receipt(@walk.market).loops.last() is some(closed) {
+  if made.received.is_home() and Receipt(@outing.walk.market).loops.last() is some(closed) {
     sound.loop_closed(closed.gain() > 0)
   }
 }
 
 pub fn hurry() {
-  if @phase == :walking { @walk.hurry() }
+  if @phase == :walking { @outing.walk.hurry() }
 }
 
 pub fn pause() {
-  claim @walk.errand.ahead() is none
+  claim @outing.walk.errand.ahead() is none
 
-  @walk.call_off_errand()
+  @outing.walk.call_off_errand()
   if @phase == :walking { @phase = :paused }
 }
 
 pub fn resume() {
   if @phase != :paused { return }
   @phase = :walking
-  if not @is_watching { kept.mark_last_walked(@day.number) }
+  mark_day_walked()
 }
 
 pub fn choose_pace(chosen: Pace) {
-  if edit @mode is :practicing(it) { it.pace = chosen } else { set_pace(chosen) }
-
-  // This isn't a move, so it's kept only if the kept walk or practice is still this one.
-  real = kept.find(@day) else return
-  if is_real() and real.walk.progress() == @walk.progress() {
-    keep_real(Left { ..real, pace: chosen })
-  }
-
-  if @practice is some(it) and kept.find_practice(@day, real) is some((left, _)) {
-    if left.progress() == @walk.progress() { kept.keep_practice(@day, it.origin, @walk, chosen) }
-  }
+  @outing.pace = chosen
+  if @mode is not :practice(_) { kept.keep_last_pace(chosen) }
+  keep_pace()
 }
 
-fn set_pace(chosen: Pace) {
-  @real_pace = chosen
-  if @last_pace.value != chosen { @last_pace.set(chosen) }
+// This isn't a move, so it changes only the pace of what's kept, and only if that's this walk.
+fn keep_pace() {
+  claim if old @outing.mode is not :real(_) { kept.keep_real never called }
+
+  left = kept.find_same(@day, @outing) else return
+  kept.keep(@day, Outing { ..left, pace: @outing.pace })
 }
 
 task keep_walking {
@@ -251,7 +216,7 @@ fn walk_to_the_bell() {
   }
 
   var last_frame = await Window.next_frame()
-  while not @walk.market.is_closed() {
+  while not @outing.walk.market.is_closed() {
     now = await Window.next_frame()
     step(min((now - last_frame) / 1000.0, longest_frame))
     last_frame = now
@@ -259,21 +224,17 @@ fn walk_to_the_bell() {
 }
 
 fn ring_bell() {
-  if is_real() { record_result() }
-  show_receipt()
+  if @outing.mode is :real(_) { record_result() }
+  @phase = :closed
+  let_late_clicks_pass()
   sound.closing_bell()
 }
 
 fn record_result() {
-  proved require @mode is :real
+  proved require @outing.mode is :real(_)
 
-  (played, purse) = (@day, @walk.market.purse)
+  (played, purse) = (@day, @outing.walk.market.purse)
   @ledger.change(it => it.record(played, purse))
-}
-
-fn show_receipt() {
-  @phase = :closed
-  let_late_clicks_pass()
 }
 
 // The choices at the bell appear where Trade and Walk on were, so a click that was meant for the
@@ -287,15 +248,19 @@ action let_late_clicks_pass() {
 pub live is_too_soon = let_late_clicks_pass.running
 
 fn step(seconds: F64) {
-  if @is_watching and @walk.stride >= counter and old_hand.choice(@walk.market) is some(offer) {
+  if @mode is :watching
+      and @outing.walk.stride >= counter
+      and old_hand.choice(@outing.walk.market) is some(offer) {
     press(offer)
   }
 
-  before = @walk.progress()
-  @walk.advance(seconds, if @is_watching { :brisk } else { @pace })
-  if @walk.progress() != before { keep_walk() }
-  if @walk.finish_errand() is some(made) { after_trade(made) }
-  if @day.news.any(item => before.stop < item.lands <= @walk.market.stop) { sound.ships_bell() }
+  before = @outing.walk.progress()
+  @outing.walk.advance(seconds, if @mode is :watching { :brisk } else { @pace })
+  if @outing.walk.progress() != before { keep_move() }
+  if @outing.walk.finish_errand() is some(made) { after_trade(made) }
+  if @day.news.any(item => before.stop < item.lands <= @outing.walk.market.stop) {
+    sound.ships_bell()
+  }
 }
 
 task pause_when_away {

@@ -21,7 +21,7 @@ pub view Outcome() {
 
   // The focus comes here and not to a button, which a last press of Space would set off.
   <section class="outcome" tabindex="-1" autofocus aria-label="The closing bell">
-    if game.is_watching {
+    if game.mode is :watching {
       <h2>"The old hand's day"</h2>
       <p>"That's {purse.text()}, with no more news than you get. Your turn."</p>
     } else {
@@ -32,13 +32,13 @@ pub view Outcome() {
   </section>
   <Goals day={game.day}/>
   <fieldset class="choices" aria-label="What next" disabled={game.is_too_soon}>
-    has_won = not game.is_watching and game.day.stars(purse) > 0
+    has_won = game.mode is not :watching and game.day.stars(purse) > 0
     if has_won and game.day.next() is some(next) {
       <button class="primary" on.click={game.open_day(next)}>"On to day {next}"</button>
     }
-    if not game.is_watching { <GoOver label="Go over my walk"/> }
+    if game.mode is not :watching { <GoOver label="Go over my walk"/> }
     <button class.primary={not has_won} on.click={game.start()}>
-      if game.is_watching { "Play this day" } else { "Try this day again" }
+      if game.mode is :watching { "Play this day" } else { "Try this day again" }
     </button>
     <button on.click={game.watch()}>"Watch the old hand"</button>
   </fieldset>

@@ -1,26 +1,18 @@
 // The player's latest walk and practice of each day, which the browser keeps. Each has a key of its
 // own, so neither damage to one nor a save in another tab can harm the rest.
 import json { Json }
+import storage
 import ./days { Day, DayNumber }
-import ./stroll { Pace, Progress, Stroll, bring_back }
+import ./outing { Origin, Outing }
+import ./stroll { Pace, Progress, bring_back }
 import ./turning_points { could_be_practice }
 
-// `began` is when the player set out, in milliseconds. It tells two tries with the same trades
-// apart, and is 0 for a walk that was kept before there were practices.
+// `began` is 0 for a walk that was kept before there were practices.
 data Saved { progress: Progress, pace: Pace, began: Int = 0 }
 Saved is Json { is_saved = true }
 
-// The real walk that a practice came from.
-pub data Origin { began: Int, progress: Progress }
-pub Origin is Json
-
 data SavedPractice { origin: Origin, progress: Progress, pace: Pace }
 SavedPractice is Json { is_saved = true }
-
-// A real walk, as the player left it.
-pub data Left { walk: Stroll, pace: Pace, began: Int }
-
-pub fn Left.origin(self) -> Origin { Origin { began: @began, progress: @walk.progress() } }
 
 data Unsaved { text: Text, in_place_of: Text? }
 
@@ -53,33 +45,59 @@ fn walk_key(day: DayNumber) -> Text { "walk/{day}" }
 
 fn practice_key(day: DayNumber) -> Text { "practice/{day}" }
 
+// The day as the player left it, which is its practice if there's one, and otherwise its real walk.
+pub fn find(day: Day) -> Outing? {
+  real = try find_real(day)
+  find_practice(day, real) else real
+}
+
 // A walk that can't be read, or couldn't have been played, is the same as none.
-pub fn find(day: Day) -> Left? {
+pub fn find_real(day: Day) -> Outing? {
   saved = try json.try_decode<Saved>(try load(walk_key(day.number)))
-  Left { walk: try bring_back(day.news, saved.progress), pace: saved.pace, began: saved.began }
+  walk = try bring_back(day.news, saved.progress)
+  Outing { walk, pace: saved.pace, mode: :real(saved.began) }
 }
-
-pub fn keep(day: DayNumber, left: Left) {
-  saved = Saved { progress: left.walk.progress(), pace: left.pace, began: left.began }
-  save(walk_key(day), json.encode(saved))
-}
-
-pub fn forget(day: DayNumber) { erase(walk_key(day)) }
 
 // The same goes for a practice, and for one that came from any walk but `real`.
-pub fn find_practice(day: Day, real: Left) -> (Stroll, Pace)? {
+fn find_practice(day: Day, real: Outing) -> Outing? {
   saved = try json.try_decode<SavedPractice>(try load(practice_key(day.number)))
-  if saved.origin != real.origin() { return none }
+  source = try real.real_walk()
+  if saved.origin != source.origin { return none }
   walk = try bring_back(day.news, saved.progress)
-  if could_be_practice(walk, real.walk.market) { (walk, saved.pace) } else { none }
+  if not could_be_practice(walk, real.walk.market) { return none }
+  Outing { walk, pace: saved.pace, mode: :practice(source) }
 }
 
+// What's kept of this walk or practice. It's none if another tab has kept something else since.
+pub fn find_same(day: Day, outing: Outing) -> Outing? {
+  real = try find_real(day)
+  left = match outing.mode {
+    :real(_) => real
+    :practice(source) if source.origin == real.real_walk()?.origin => try find_practice(day, real)
+    else => return none
+  }
+
+  if left.walk.progress() == outing.walk.progress() { left } else { none }
+}
+
+pub fn keep(day: Day, outing: Outing) {
+  (progress, pace) = (outing.walk.progress(), outing.pace)
+  match outing.mode {
+    :real(began) => keep_real(day, Saved { progress, pace, began })
+    :practice(real) => keep_practice(day, SavedPractice { origin: real.origin, progress, pace })
+    :watching => {}
+  }
+}
+
+fn keep_real(day: Day, saved: Saved) { save(walk_key(day.number), json.encode(saved)) }
+
 // Once its walk has been replaced, a practice can't come back, so it mustn't push out one that can.
-pub fn keep_practice(day: Day, origin: Origin, walk: Stroll, pace: Pace) {
-  if find(day)?.origin() != origin { return }
-  saved = SavedPractice { origin, progress: walk.progress(), pace }
+fn keep_practice(day: Day, saved: SavedPractice) {
+  if find_real(day)?.real_walk()?.origin != saved.origin { return }
   save(practice_key(day.number), json.encode(saved))
 }
+
+pub fn forget_real(day: DayNumber) { erase(walk_key(day)) }
 
 pub fn forget_practice(day: DayNumber) { erase(practice_key(day)) }
 
@@ -90,7 +108,13 @@ pub fn mark_last_walked(day: DayNumber) { _ = Storage.set(:local, last_walked_ke
 // The day that the player last walked, if that walk or its practice is unfinished.
 pub fn day_to_finish() -> DayNumber? {
   day = Day(try DayNumber.of(try Storage.get(:local, last_walked_key)?.to_int()))
-  real = try find(day)
-  (walk, _) = find_practice(day, real) else (real.walk, real.pace)
-  if walk.market.is_closed() { none } else { day.number }
+  left = try find(day)
+  if left.walk.market.is_closed() { none } else { day.number }
+}
+
+// The pace that was last in use in any tab, which a newly loaded page begins with.
+pub live last_pace = storage.slot("pace", Pace.stroll, shows_notice: false)
+
+pub fn keep_last_pace(pace: Pace) {
+  if @last_pace.value != pace { @last_pace.set(pace) }
 }

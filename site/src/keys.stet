@@ -14,7 +14,7 @@ pub const commands: List<Command<Action>> = [
 
 // When nobody is walking, Space is left to press whichever button has the focus.
 pub live available = commands.filter(command => match command.id {
-  :trade => game.phase == :walking and not game.is_watching
+  :trade => game.phase == :walking and game.mode is not :watching
   :walk_on => game.phase == :walking
   :go => game.can_go
   :pause | :help => true

@@ -10,10 +10,10 @@ import ./stroll { open_ground }
 pub view OfferCard() {
   live market = game.market
   live changer = stall_at(@market.stop).changer
-  live time_left = min(1.0, (1.0 - game.walk.stride) / (1.0 - open_ground))
+  live time_left = min(1.0, (1.0 - game.outing.walk.stride) / (1.0 - open_ground))
 
   // The old hand never waits, whatever pace is chosen.
-  live has_clock = game.pace != :browse or game.is_watching
+  live has_clock = game.pace != :browse or game.mode is :watching
 
   <section class="offer" class.open={game.can_trade} aria-label="The offer">
     <div class="terms" aria-live={if game.pace == :browse { "polite" } else { "off" }}>
@@ -24,7 +24,7 @@ pub view OfferCard() {
           <h2>
             if game.is_alongside { "{@changer} offers" } else { "Coming up: {@changer}" }
           </h2>
-          if game.practice is not none and game.is_alongside { <Advice market={@market}/> }
+          if game.mode is :practice(_) and game.is_alongside { <Advice market={@market}/> }
         </div>
         <Swap exchange={offer}/>
         <Edge market={@market}/>
@@ -37,7 +37,7 @@ pub view OfferCard() {
           <h2>"Passing {@changer}"</h2>
 
           // This is well away from Trade, so that a late click for that can't land on it.
-          if not game.is_watching { <GoButton key={@market.stop} ahead={ahead}/> }
+          if game.mode is not :watching { <GoButton key={@market.stop} ahead={ahead}/> }
         </div>
         <p class="swaps">{swaps_words(@market)}</p>
         <OfferAhead market={@market} ahead={ahead}/>
@@ -52,7 +52,7 @@ pub view OfferCard() {
       style.width="{(100.0 * @time_left).round_to(1)}%"
     ></div>
     <div class="buttons">
-      if game.is_watching {
+      if game.mode is :watching {
         <button on.click={game.open_day(game.day.number)}>"Stop watching"</button>
       } else {
         // Each stall has a button of its own, so a click that begins at one can't end at the next.
@@ -68,7 +68,7 @@ pub view OfferCard() {
         if game.errand is :missed(_) {
           <p class="caution">"No trade was made, since {@changer}'s rate changed on the way."</p>
         }
-        if not game.is_watching and outlook.warning(@market) is some(warning) {
+        if game.mode is not :watching and outlook.warning(@market) is some(warning) {
           <p class="caution">{warning.words}</p>
         }
       </div>

@@ -66,7 +66,7 @@ view Stretch(trades: List<Trade>, from: Size, to: Size, asides: List<Loop>) {
       for trade in trades[from..to] {
         <li>
           <TradeLine id="visit-{trade.stop}" trade={trade}/>
-          if not game.is_watching { <PracticeFrom stop={trade.stop} is_quiet={true}/> }
+          if game.mode is not :watching { <PracticeFrom stop={trade.stop} is_quiet={true}/> }
         </li>
       }
     </ol>

@@ -17,11 +17,11 @@ pub view Square() {
       <StallArt market={game.market} board={board} is_current={is_current}/>
     }
     for item in game.market.news {
-      age = game.walk.time() - F64(item.lands)
+      age = game.outing.walk.time() - F64(item.lands)
       <Ship item={item} age={age}/>
       <Runner item={item} age={age} is_clockwise={true}/>
       <Runner item={item} age={age} is_clockwise={false}/>
     }
-    <Walker walk={game.walk} is_old_hand={game.is_watching}/>
+    <Walker walk={game.outing.walk} is_old_hand={game.mode is :watching}/>
   </svg>
 }
