@@ -5,6 +5,7 @@ import widgets/shortcuts
 import widgets/tooltips
 import ./ahead { Ahead }
 import ./focus
+import ./frames
 import ./game
 import ./help_dialog { HelpDialog }
 import ./intervals { Outcome, PracticeOutcome, Welcome }
@@ -14,6 +15,7 @@ import ./ledger { Ledger }
 import ./ledger_dialog { LedgerDialog }
 import ./news_list { NewsList }
 import ./offer_card { OfferCard }
+import ./opening
 import ./practice_buttons { BackToMyWalk }
 import ./purse_card { PurseCard }
 import ./receipt { Receipt }
@@ -27,17 +29,17 @@ import ./stroll { Pace, Stroll, longest_frame }
 claim before Stroll.advance(_, seconds, _) { not (seconds > longest_frame) }
 
 // The walk advances in just one place, which waits for a frame each time.
-claim never uses Stroll.advance except [game.walk_to_the_bell]
+claim never uses Stroll.advance except [frames.walk_to_the_bell]
 
 // A walk that has a trade in it is forgotten only if the player agrees.
 claim before kept.forget_real(_) {
-  game.has_trades_to_lose returned false or dialog.confirm returned true
+  opening.has_trades_to_lose returned false or dialog.confirm returned true
 }
 
 // Only these change a day's walk or the ledger, and each is proved not to do so in a practice.
 claim never uses kept.keep_real except [game.keep_move, game.keep_pace]
-claim never uses kept.forget_real except [game.start_over]
-claim never uses Ledger.record except [game.record_result]
+claim never uses kept.forget_real except [opening.start_over]
+claim never uses Ledger.record except [frames.record_result]
 
 type Sheet = ledger | help
 
@@ -69,7 +71,7 @@ fn hear_key(event: KeyEvent) {
 action ask_to_start_over() {
   skip if running
 
-  if game.has_trades_to_lose() {
+  if opening.has_trades_to_lose() {
     is_agreed = await dialog.confirm(
       "Start day {game.day.number} over?",
       detail: "This walk and its trades will be forgotten. Your ledger stays as it is.",
@@ -80,7 +82,7 @@ action ask_to_start_over() {
     if not is_agreed { return }
   }
 
-  game.start_over()
+  opening.start_over()
 }
 
 // Back and Forward needn't load the page. They may wake it as it was left, however much has been
@@ -93,7 +95,7 @@ task follow_the_history {
 fn come_back() {
   ask_to_start_over.stop()
   @sheet = none
-  game.open_afresh()
+  opening.open_afresh()
 }
 
 view Page() {
@@ -152,7 +154,7 @@ view Page() {
 
 // Stet's own notice would lie on top of Trade, so the slots leave it to this.
 view SaveWarning() {
-  if kept.has_failed or game.ledger.has_failed or sound.setting.has_failed {
+  if kept.has_failed or sound.setting.has_failed {
     <p class="unsaved" role="alert">
       "This browser can't save, so a reload would lose your latest moves."
     </p>

@@ -4,6 +4,8 @@ import ./coins { Purse, opening_purse }
 import ./days { Day }
 import ./game
 import ./how_to_play { HowToPlay }
+import ./kept
+import ./opening
 import ./practice_buttons { BackToMyWalk }
 import ./receipt_paper { turn_over }
 
@@ -34,7 +36,7 @@ pub view Outcome() {
   <fieldset class="choices" aria-label="What next" disabled={game.is_too_soon}>
     has_won = game.mode is not :watching and game.day.stars(purse) > 0
     if has_won and game.day.next() is some(next) {
-      <button class="primary" on.click={game.open_day(next)}>"On to day {next}"</button>
+      <button class="primary" on.click={opening.open_day(next)}>"On to day {next}"</button>
     }
     if game.mode is not :watching { <GoOver label="Go over my walk"/> }
     <button class.primary={not has_won} on.click={game.start()}>
@@ -98,6 +100,6 @@ view Goals(day: Day) {
       }
     </ol>
     <p>"Your rival, the old hand, makes {day.par} on day {day.number}."</p>
-    if game.ledger.value.best(day.number) is some(best) { <p>"Your best is {best}."</p> }
+    if kept.ledger.value.best(day.number) is some(best) { <p>"Your best is {best}."</p> }
   </section>
 }

@@ -1,11 +1,21 @@
-// The player's latest walk and practice of each day, which the browser keeps. Each has a key of its
-// own, so neither damage to one nor a save in another tab can harm the rest.
+// What the browser keeps: the ledger, the last pace, and the latest walk and practice of each day.
+// Each has a key of its own, so neither damage to one nor a save in another tab can harm the rest.
 import json { Json }
 import storage
 import ./days { Day, DayNumber }
+import ./ledger { Ledger }
 import ./outing { Origin, Outing }
 import ./stroll { Pace, Progress, bring_back }
 import ./turning_points { could_be_practice }
+
+pub live ledger = storage.slot("ledger", Ledger {}, shows_notice: false)
+
+// The pace that was last in use in any tab, which a newly loaded page begins with.
+pub live last_pace = storage.slot("pace", Pace.stroll, shows_notice: false)
+
+pub fn keep_last_pace(pace: Pace) {
+  if @last_pace.value != pace { @last_pace.set(pace) }
+}
 
 // `began` is 0 for a walk that was kept before there were practices.
 data Saved { progress: Progress, pace: Pace, began: Int = 0 }
@@ -19,7 +29,7 @@ data Unsaved { text: Text, in_place_of: Text? }
 // What the browser refused to save, by its key. It can still be brought back until a reload.
 var unsaved = Map<Text, Unsaved>()
 
-pub live has_failed = not @unsaved.is_empty()
+pub live has_failed = not @unsaved.is_empty() or @ledger.has_failed
 
 fn load(key: Str) -> Text? { @unsaved.get(key)?.text else try Storage.get(:local, key) }
 
@@ -110,11 +120,4 @@ pub fn day_to_finish() -> DayNumber? {
   day = Day(try DayNumber.of(try Storage.get(:local, last_walked_key)?.to_int()))
   left = try find(day)
   if left.walk.market.is_closed() { none } else { day.number }
-}
-
-// The pace that was last in use in any tab, which a newly loaded page begins with.
-pub live last_pace = storage.slot("pace", Pace.stroll, shows_notice: false)
-
-pub fn keep_last_pace(pace: Pace) {
-  if @last_pace.value != pace { @last_pace.set(pace) }
 }

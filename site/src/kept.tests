@@ -101,7 +101,7 @@ test "a walk that was left on open ground comes back there" {
 test "trying a day again replaces its receipt without asking, and leaves the ledger alone" {
   tab = browse()
   finish_day(tab, [4, 14])
-  ledger = tab.stored(:local, "ledger")
+  saved_ledger = tab.stored(:local, "ledger")
   if each(false, true) {
     tab.click("Try this day again")
   } else {
@@ -113,7 +113,7 @@ test "trying a day again replaces its receipt without asking, and leaves the led
   tab.reload()
   expect standing(tab)
     == "Resume | Start over | 100 Suns | Day 1, lap 1 of 4 | 40 stalls to the bell | Coming up: Orla"
-  expect tab.stored(:local, "ledger") == ledger
+  expect tab.stored(:local, "ledger") == saved_ledger
 }
 
 test "On to day brings back that day's receipt, which a double click can't throw away" {
@@ -167,8 +167,8 @@ test "a damaged walk opens at its welcome, and harms no other walk and no ledger
   tab.click("Trade")
   walk_on(tab, 1)
   tab.click("Trade")
-  ledger = `{"entries":[{"day":2,"suns":150,"par":209,"stars":2}]}`
-  tab.store(:local, "ledger", ledger)
+  saved_ledger = `{"entries":[{"day":2,"suns":150,"par":209,"stars":2}]}`
+  tab.store(:local, "ledger", saved_ledger)
 
   // In the first of these, Bram is paid in Suns, which he doesn't take.
   (whole, damage) = each(
@@ -186,7 +186,7 @@ test "a damaged walk opens at its welcome, and harms no other walk and no ledger
   expect is_at_welcome(tab, 1)
   go_to(tab, 3)
   expect tab.is_visible("Resume") and text_of(tab, ".purse, .clock") == day_3
-  expect tab.stored(:local, "ledger") == ledger
+  expect tab.stored(:local, "ledger") == saved_ledger
   go_to(tab, 2)
   expect text_of(tab, ".goals p").ends_with("Your best is 150.")
 }
@@ -288,8 +288,8 @@ test "a reload stays on its day, though another tab has walked a different one s
 
 test "Start over asks before it forgets a trade, and declining has the focus" {
   tab = at_kofi()
-  ledger = `{"entries":[{"day":1,"suns":150,"par":207,"stars":2}]}`
-  tab.store(:local, "ledger", ledger)
+  saved_ledger = `{"entries":[{"day":1,"suns":150,"par":207,"stars":2}]}`
+  tab.store(:local, "ledger", saved_ledger)
   tab.click("Pause")
   tab.click("Start over")
   expect tab.is_focused("Keep my walk")
@@ -305,7 +305,7 @@ test "Start over asks before it forgets a trade, and declining has the focus" {
   tab.click("Forget this walk")
   expect is_at_welcome(tab, 1) and tab.is_focused("Start")
   tab.reload()
-  expect is_at_welcome(tab, 1) and tab.stored(:local, "ledger") == ledger
+  expect is_at_welcome(tab, 1) and tab.stored(:local, "ledger") == saved_ledger
 }
 
 test "Start over doesn't ask if no trade has been made" {

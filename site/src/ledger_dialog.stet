@@ -4,6 +4,8 @@ import widgets/dialog
 import ./days { DayNumber }
 import ./game
 import ./intervals { Stars }
+import ./kept
+import ./opening
 
 pub view LedgerDialog(on.close) {
   var wanted: DayNumber? = game.day.number
@@ -16,7 +18,7 @@ pub view LedgerDialog(on.close) {
     data_table.column("stars", "Stars", width: 74),
   ]
   live table = data_table.table(
-    game.ledger.value.entries,
+    kept.ledger.value.entries,
     entry => "{entry.day}",
     @columns,
     default_sort: "day",
@@ -24,7 +26,7 @@ pub view LedgerDialog(on.close) {
   )
 
   fn go_to(day: DayNumber) {
-    game.open_day(day)
+    opening.open_day(day)
     on.close()
   }
 

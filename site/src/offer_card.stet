@@ -4,6 +4,7 @@ import ./coins { Exchange, Purse, decimal, signed }
 import ./game
 import ./market { Market, Stop, Trade, stall_at }
 import ./old_hand
+import ./opening
 import ./outlook
 import ./stroll { open_ground }
 
@@ -53,7 +54,7 @@ pub view OfferCard() {
     ></div>
     <div class="buttons">
       if game.mode is :watching {
-        <button on.click={game.open_day(game.day.number)}>"Stop watching"</button>
+        <button on.click={opening.reopen_day()}>"Stop watching"</button>
       } else {
         // Each stall has a button of its own, so a click that begins at one can't end at the next.
         <TradeButton key={@market.stop} offer={@market.offer()}/>

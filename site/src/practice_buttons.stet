@@ -1,6 +1,7 @@
 // The ways into a practice and out of it.
 import ./game
 import ./market { Stop }
+import ./opening
 
 // A paper has many of these, and the element with the id `visit-{stop}` tells them apart.
 pub view PracticeFrom(stop: Stop, is_quiet: Bool = false) {
@@ -16,5 +17,5 @@ pub view PracticeFrom(stop: Stop, is_quiet: Bool = false) {
 }
 
 pub view BackToMyWalk(...button) {
-  <button on.click={game.back_to_my_walk()} ...>"Back to my walk"</button>
+  <button on.click={opening.back_to_my_walk()} ...>"Back to my walk"</button>
 }

@@ -1,6 +1,8 @@
 // Coins and bells, made from plain tones.
 import browser
 import storage
+import ./market { Market, Stop }
+import ./receipt { Receipt }
 
 pub live setting = storage.slot("sound", true, shows_notice: false)
 
@@ -9,15 +11,26 @@ var audio: AudioContext? = none
 
 pub fn toggle() { @setting.set(not @setting.value) }
 
-pub fn coins() { play([1976.0, 2637.0, 2349.0], gap: 0.05, length: 0.18) }
+// Coins clink for the market's latest trade, and a tune follows if that closed a loop.
+pub fn traded(market: Market) {
+  play([1976.0, 2637.0, 2349.0], gap: 0.05, length: 0.18)
+  if market.purse.is_home() and Receipt(market).loops.last() is some(closed) {
+    loop_closed(closed.gain() > 0)
+  }
+}
 
 // The notes climb for a loop that gained, and fall for one that didn't.
-pub fn loop_closed(has_gained: Bool) {
+fn loop_closed(has_gained: Bool) {
   notes: List<F64> = if has_gained { [523.0, 659.0, 784.0, 1047.0] } else { [392.0, 330.0, 262.0] }
   play(notes, gap: 0.09, length: 0.45)
 }
 
-pub fn ships_bell() { play([880.0, 880.0], gap: 0.2, length: 0.7) }
+// A ship's bell rings if news has landed since the stop `from`.
+pub fn walked(from: Stop, market: Market) {
+  if market.news.any(item => from < item.lands <= market.stop) {
+    play([880.0, 880.0], gap: 0.2, length: 0.7)
+  }
+}
 
 pub fn closing_bell() { play([392.0, 294.0, 392.0, 196.0], gap: 0.4, length: 1.6) }
 
