@@ -6,8 +6,8 @@ import ./game
 import ./how_to_play { HowToPlay }
 import ./kept
 import ./opening
+import ./paper { turn_over }
 import ./practice_buttons { BackToMyWalk }
-import ./receipt_paper { turn_over }
 
 pub view Welcome() {
   <HowToPlay/>

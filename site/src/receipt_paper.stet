@@ -4,6 +4,7 @@ import ./coins { Purse, opening_purse }
 import ./game
 import ./loop_art { LoopArt }
 import ./market { Trade, visit_text }
+import ./paper { Balance, Nothing, Paper, TradeLine }
 import ./practice_buttons { PracticeFrom }
 import ./receipt { Loop, Receipt }
 
@@ -13,7 +14,7 @@ pub view ReceiptPaper(receipt: Receipt, title: Str) {
   <Paper title={title} class="receipt" aria-label="Receipt">
     <Balance label="Opening purse" purse={opening_purse}/>
     if receipt.trades.is_empty() {
-      <p class="nothing">"No trades were made, so there are no loops to draw."</p>
+      <Nothing words="No trades were made, so there are no loops to draw."/>
     }
     for i, trip in receipt.loops {
       <section class="loop" class.gained={trip.gain() > 0} class.lost={trip.gain() < 0}>
@@ -36,28 +37,6 @@ pub view ReceiptPaper(receipt: Receipt, title: Str) {
   </Paper>
 }
 
-pub view Paper(title: Str, children: view(), ...article) {
-  <article class="paper light" ...>
-    <h2 id="paper-title" tabindex="-1">{title}</h2>
-    children()
-  </article>
-}
-
-// Shows the turning points in the receipt's place, or the receipt in theirs. On a phone the paper
-// is below the choices, so it has to be brought into view.
-pub fn turn_over() {
-  game.turn_receipt_over()
-  Window.focus("paper-title")
-  Window.scroll_to("paper-title")
-}
-
-pub view Balance(label: Str, purse: Purse) {
-  <p class="balance">
-    <span>{label}</span>
-    <strong><CoinIcon currency={purse.currency}/>" {purse.text()}"</strong>
-  </p>
-}
-
 // The trades from position `from` up to `to`, with any side loops that closed among them.
 view Stretch(trades: List<Trade>, from: Size, to: Size, asides: List<Loop>) {
   <Drawing trades={trades[from..to]} first={from}/>
@@ -71,17 +50,6 @@ view Stretch(trades: List<Trade>, from: Size, to: Size, asides: List<Loop>) {
       }
     </ol>
     for aside in asides if from <= aside.first < to { <SideLoop trades={trades} aside={aside}/> }
-  </div>
-}
-
-pub view TradeLine(trade: Trade, ...div) {
-  <div class="trade-line" ...>
-    <span class="changer">{visit_text(trade.stop)}</span>
-    <span class="sum">{trade.exchange.sum_text()}</span>
-    <span class="got">
-      <CoinIcon currency={trade.exchange.received.currency}/>
-      {trade.exchange.received.text()}
-    </span>
   </div>
 }
 

@@ -1,16 +1,12 @@
-.legend, .nothing { color: var(--tone); text-align: center }
-.legend { font-size: .875rem }
-.nothing { padding: 2rem 0; border-top: 1px dashed #a8997f }
+.legend { color: var(--tone); font-size: .875rem; text-align: center }
 
-.point { display: grid; gap: .4rem; padding: .8rem 0; border-top: 1px dashed #a8997f; font-size: .925rem }
-.gained { --tone: #1d7040 }
-.lost { --tone: #b5321f }
+.point { display: grid; gap: .4rem; padding: .8rem 0; border-top: 1px dashed var(--ruling); font-size: .925rem }
 h3 { display: flex; flex-wrap: wrap; align-items: center; gap: .2rem .6rem; font: 700 1.1rem var(--font-heading) }
 h3 strong { margin-left: auto; color: var(--tone) }
 mark { padding: .1rem .5rem; border-radius: 1rem; background: var(--tone); color: #fff; font: 700 .75rem var(--font-sans) }
 
 dl { display: grid; grid-template-columns: 1fr 1fr; gap: .5rem; margin: 0 }
-dl > div { padding: .3rem .6rem; border-radius: 6px; background: #f1e8cf }
+dl > div { padding: .3rem .6rem; border-radius: 6px; background: var(--shading) }
 .marked dl > div { background: #f6dcc8 }
 dt { color: inherit; font-size: .8rem }
 dd { margin: 0; color: inherit }

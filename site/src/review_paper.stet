@@ -1,8 +1,8 @@
 // A walk's turning points, on the receipt's paper. They lead from par to the walk's result.
 import ./coins { Purse, decimal }
 import ./market { Market, stall_at, visit_text }
+import ./paper { Balance, Nothing, Paper, TradeLine, turn_over }
 import ./practice_buttons { PracticeFrom }
-import ./receipt_paper { Balance, Paper, TradeLine, turn_over }
 import ./turning_points { TurningPoint, costliest, turning_points }
 
 pub view ReviewPaper(walk: Market, par: Int, title: Str) {
@@ -16,7 +16,7 @@ pub view ReviewPaper(walk: Market, par: Int, title: Str) {
     </p>
     <Balance label="Par, the old hand's result" purse={Purse { currency: :sun, coins: par }}/>
     if @points.is_empty() {
-      <p class="nothing">"You chose as the old hand would, at every offer."</p>
+      <Nothing words="You chose as the old hand would, at every offer."/>
     }
     for i, point in @points { <Point point={point} is_marked={i == @marked}/> }
     <div class="result">
