@@ -15,6 +15,10 @@
 body { background: var(--night) }
 p, h1, h2, h3, ol, ul, figure { margin: 0 }
 
+/* These are the buttons of the welcome and of the outcome. */
+.choices { display: grid; gap: .5rem; margin: 0; padding: 0; border: 0 }
+.choices .primary { min-height: 3rem; font-size: 1.1rem; font-weight: 700 }
+
 /* An element with a currency's name as its class gets that currency's color. */
 .sun { --coin: #f7c540 }
 .moon { --coin: #c3adf5 }

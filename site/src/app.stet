@@ -8,7 +8,6 @@ import ./focus
 import ./frames
 import ./game
 import ./help_dialog { HelpDialog }
-import ./intervals { Outcome, PracticeOutcome, Welcome }
 import ./kept
 import ./keys
 import ./ledger { Ledger }
@@ -16,6 +15,7 @@ import ./ledger_dialog { LedgerDialog }
 import ./news_list { NewsList }
 import ./offer_card { OfferCard }
 import ./opening
+import ./outcome { Outcome, PracticeOutcome }
 import ./practice_buttons { BackToMyWalk }
 import ./purse_card { PurseCard }
 import ./receipt { Receipt }
@@ -24,6 +24,7 @@ import ./review_paper { ReviewPaper }
 import ./sound
 import ./square { Square }
 import ./stroll { Pace, Stroll, longest_frame }
+import ./welcome { Welcome }
 
 // No frame, however late it comes, is long enough to carry the walker past a stall.
 claim before Stroll.advance(_, seconds, _) { not (seconds > longest_frame) }

@@ -155,3 +155,12 @@ test "after watching to the bell, the player's own day counts" {
   expect text_of(tab, ".balance strong") == "100 Suns | 100 Suns"
   expect text_of(tab, ".goals p").ends_with("Your best is 100.")
 }
+
+test "the old hand makes what the first screen says" {
+  tab = open_quietly()
+  expect text_of(tab, ".goals p") == "Your rival, the old hand, makes 207 on day 1."
+  tab.click("Watch the old hand")
+  wait(90s)
+  expect text_of(tab, ".receipt h2") == "The old hand's receipt for day 1"
+  expect text_of(tab, ".balance strong") == "100 Suns | 207 Suns"
+}

@@ -308,6 +308,17 @@ test "Start over asks before it forgets a trade, and declining has the focus" {
   expect is_at_welcome(tab, 1) and tab.stored(:local, "ledger") == saved_ledger
 }
 
+test "starting over from a pause puts everything back" {
+  tab = browse()
+  tab.click("Trade")
+  tab.click("Pause")
+  tab.click("Start over")
+  tab.click("Forget this walk")
+  tab.click("Start")
+  wait(2s)
+  expect text_of(tab, ".rounding") == "100 × 0.78 = 78.00, with nothing to round"
+}
+
 test "Start over doesn't ask if no trade has been made" {
   tab = browse()
   walk_on(tab, 7)

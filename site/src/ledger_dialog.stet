@@ -3,9 +3,9 @@ import extra/data_table
 import widgets/dialog
 import ./days { DayNumber }
 import ./game
-import ./intervals { Stars }
 import ./kept
 import ./opening
+import ./stars { Stars }
 
 pub view LedgerDialog(on.close) {
   var wanted: DayNumber? = game.day.number

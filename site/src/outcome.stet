@@ -1,22 +1,11 @@
-// The panel before the walk and after it.
-import icons { Icon }
+// The panel at the bell, with the result and what to do next.
 import ./coins { Purse, opening_purse }
-import ./days { Day }
 import ./game
-import ./how_to_play { HowToPlay }
-import ./kept
+import ./goals { Goals }
 import ./opening
 import ./paper { turn_over }
 import ./practice_buttons { BackToMyWalk }
-
-pub view Welcome() {
-  <HowToPlay/>
-  <Goals day={game.day}/>
-  <div class="choices opening">
-    <button class="primary" autofocus on.click={game.start()}>"Start"</button>
-    <button on.click={game.watch()}>"Watch the old hand"</button>
-  </div>
-}
+import ./stars { Stars }
 
 pub view Outcome() {
   purse = game.market.purse
@@ -82,24 +71,4 @@ fn account(purse: Purse) -> Text {
   }
 
   "You came with {opening_purse.text()}, and leave with {purse.text()}."
-}
-
-pub view Stars(earned: Int) {
-  <span class="stars" role="img" aria-label="{earned} of 3 stars">
-    for star in 0..3 {
-      <span class.earned={star < earned}><Icon name={icons.star}/></span>
-    }
-  </span>
-}
-
-view Goals(day: Day) {
-  <section class="goals" aria-label="Goals">
-    <ol>
-      for i, goal in day.star_goals() key i {
-        <li><Stars earned={i + 1}/><span class="goal">"{goal} Suns"</span></li>
-      }
-    </ol>
-    <p>"Your rival, the old hand, makes {day.par} on day {day.number}."</p>
-    if kept.ledger.value.best(day.number) is some(best) { <p>"Your best is {best}."</p> }
-  </section>
 }

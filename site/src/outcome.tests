@@ -82,40 +82,6 @@ test "however a day ends, no button drops the receipt in the first moments after
   expect tab.texts(css(".panel button")).all(label => tab.is_enabled(label))
 }
 
-test "the old hand makes what the first screen says" {
-  tab = open_quietly()
-  expect text_of(tab, ".goals p") == "Your rival, the old hand, makes 207 on day 1."
-  tab.click("Watch the old hand")
-  wait(90s)
-  expect text_of(tab, ".receipt h2") == "The old hand's receipt for day 1"
-  expect text_of(tab, ".balance strong") == "100 Suns | 207 Suns"
-}
-
-test "starting over from a pause puts everything back" {
-  tab = browse()
-  tab.click("Trade")
-  tab.click("Pause")
-  tab.click("Start over")
-  tab.click("Forget this walk")
-  tab.click("Start")
-  wait(2s)
-  expect text_of(tab, ".rounding") == "100 × 0.78 = 78.00, with nothing to round"
-}
-
-test "a link opens its day, and a bad one opens the first" {
-  expect text_of(open_tab("/?day=12"), ".goals p").ends_with("on day 12.")
-  expect text_of(open_tab("/?day={each("0", "-3", "ten", "10000")}"), ".goals p")
-    .ends_with("on day 1.")
-}
-
-test "a link gives the same day in a browser as it does in the other tests" {
-  tab = open_quietly()
-  for (day, par) in [(2, 209), (3, 228), (12, 254), (365, 222), (9999, 202)] {
-    tab.visit("/?day={day}")
-    expect text_of(tab, ".goals p") == "Your rival, the old hand, makes {par} on day {day}."
-  }
-}
-
 expect [99, 100, 206, 207, 208].map(coins => verdict(Purse { currency: :sun, coins }, 207)) == [
   "Home, but poorer",
   "Home with what you brought",
