@@ -1,4 +1,5 @@
 @import "stet/look";
+@import "./page_layout.css";
 
 @palette { color: #e9b43c; gray: cool }
 

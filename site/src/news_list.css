@@ -1,6 +1,3 @@
-/* The news gives up its room to any warnings. */
-.news { flex: 1; overflow: hidden auto }
-
 ol { display: grid; gap: .6rem; padding: 0; list-style: none }
 li { display: flex; gap: .6rem; margin: 0; line-height: 1.3; animation: arrive .5s ease-out }
 .headline { font: italic 600 1.05rem/1.25 var(--font-heading) }

@@ -1,3 +1,4 @@
+/* The compact style is in site/page_layout.css. */
 .offer { padding: .9rem 1rem 1rem; border: 4px solid #7a4f2b; border-radius: 10px; background: var(--slate); color: var(--chalk); transition: border-color .15s }
 .offer.open { border-color: #f7d774 }
 
@@ -34,24 +35,3 @@ kbd { padding: 0 .35em; border: 1px solid; background: none; color: inherit; fon
 
 /* Some phones say that they can hover, so this asks only whether there's a touch screen. */
 @media (any-pointer: coarse) { kbd { display: none } }
-
-@media (max-width: 1000px) and (orientation: portrait), (max-width: 600px), (max-height: 540px) {
-  .offer { padding: .4rem .6rem .6rem }
-  .terms { gap: 0; height: 6rem }
-  .swap { font-size: 1rem }
-  .advice, .swaps { font-size: .75rem }
-  .next { font-size: .85rem }
-  .next ~ .rounding { font-size: .75rem }
-  .go { min-height: 2rem; margin-top: -.25rem }
-  .time-left { margin: .3rem 0 .4rem }
-}
-
-/* Under the buttons the warnings could be off the screen, so they go over the harbor. They keep to
-   the stage's cell of the page's grid, where only a pause has buttons, so the rest of the time they
-   can follow a scroll. */
-@media (max-width: 1000px) and (orientation: portrait), (max-width: 600px), (max-height: 540px), (max-width: 1000px) and (max-height: 640px) {
-  .room-for-cautions { position: absolute; grid-area: stage; inset: 0 .25rem 1.5rem; pointer-events: none }
-  .cautions { display: grid; width: fit-content }
-  .follows { position: sticky; top: 0 }
-  .caution { margin-top: .25rem; padding: .25rem .5rem; font-size: .85rem; line-height: 1.2; pointer-events: auto }
-}

@@ -65,7 +65,7 @@ pub view OfferCard() {
       </button>
     </div>
     <div class="room-for-cautions">
-      <div class="cautions" class.follows={game.phase == :walking} role="status">
+      <div class="cautions" role="status">
         if game.errand is :missed(_) {
           <p class="caution">"No trade was made, since {@changer}'s rate changed on the way."</p>
         }

@@ -7,7 +7,7 @@ pub view PurseCard(market: Market, day_number: Int) {
   lap = lap_at(market.stop)
   left = closing_stop - market.stop
 
-  <section aria-label="The purse">
+  <section class="purse-card" aria-label="The purse">
     <p class="purse"><CoinIcon currency={purse.currency}/><output>{purse.text()}</output></p>
     <p class="worth">
       if purse.is_home() {

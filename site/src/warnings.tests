@@ -109,6 +109,24 @@ test "the warning, the stalls ahead and the square each move at their own size o
   }
 }
 
+test "an upright window has the compact cards, and a compact one has its warnings over the harbor" {
+  set_time_limit(120s)
+  tab = open_quietly()
+  open_walk(tab, 1, [0], 36)
+  wrong = windows_where(tab, _ => {
+    [square, purse, worth, terms, warning] = tab.bounding_boxes(
+      css(".stage, .purse, .worth, .terms, .caution")
+    ) else panic("a part is missing")
+    is_upright = square.y + square.height <= purse.y
+    (is_purse_compact, is_offer_compact) = (worth.x > purse.x, terms.height < 100.0)
+    is_purse_compact != is_offer_compact
+      or (is_upright and not is_offer_compact)
+      or (is_offer_compact and not is_within(warning, square))
+  })
+
+  expect wrong == []
+}
+
 test "on an upright phone, a warning follows a scroll as far as the square goes, and no further" {
   tab = open_on_phone(320, 568)
   open_walk(tab, 1, [0], 36)
