@@ -256,3 +256,7 @@ pub fn Market.edge(self, quote: Quote) -> Int {
   given = @worth(quote.takes)
   (2 * quote.rate * @worth(quote.gives) + given) / (2 * given) - 100
 }
+
+// Whether a rate with this edge is shown in red. Every fresh rate is a few percent below the
+// harbor's price, by the changer's cut and rounding, so red is kept for one that's well below that.
+pub fn is_poor(edge: Int) -> Bool { edge <= -8 }

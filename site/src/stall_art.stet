@@ -3,7 +3,7 @@ import ./chalk { ChalkedRate }
 import ./coin_art { Coin }
 import ./coins { Currency, decimal, signed }
 import ./layout
-import ./market { Market }
+import ./market { Market, is_poor }
 import ./outlook
 import ./stalls { Board, Quote, Stall }
 
@@ -82,7 +82,7 @@ view Line(quote: Quote, edge: Int, is_held: Bool, is_lasting: Bool, y: Int) {
     if edge > 0 {
       <rect class="bargain" x="31" y="-12" width="51" height="24" rx="12"/>
     }
-    <text class="edge" class.good={edge > 0} class.bad={edge < -7} x="56.5" y="5.5">
+    <text class="edge" class.good={edge > 0} class.bad={is_poor(edge)} x="56.5" y="5.5">
       "{signed(edge)}%"
     </text>
   </g>
