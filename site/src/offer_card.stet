@@ -15,6 +15,10 @@ pub view OfferCard() {
 }
 
 view TimeLeft() {
+  // The bar changes in every frame. The build draws a small view along with its parent unless it
+  // has a var, so if this were a constant, the whole page would be drawn again in every frame.
+  var full_percent = 100.0
+
   live share = min(1.0, (1.0 - game.outing.walk.stride) / (1.0 - open_ground))
 
   // The old hand never waits, whatever pace is chosen.
@@ -23,6 +27,6 @@ view TimeLeft() {
   <div
     class="time-left"
     class.no-clock={not @has_clock}
-    style.width="{(100.0 * @share).round_to(1)}%"
+    style.width="{(@full_percent * @share).round_to(1)}%"
   ></div>
 }
