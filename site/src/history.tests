@@ -1,6 +1,6 @@
 // Coming to a day by the browser's Back and Forward.
 import random
-import test_tabs { BrowserTab, css, role, wait }
+import test_tabs { BrowserTab, css, wait }
 import ./tabs {
   come_back_to, go_to, open_quietly, pace_of, picture, practice_from, standing, text_of, walk_on,
 }

@@ -1,10 +1,7 @@
 // What the offer card says and does. Where it is on the screen is in warnings.tests and
 // scrolling.tests.
 import test_tabs { css, wait }
-import ./tabs {
-  at_receipt, browse, come_back_to, is_in_view, open_quietly, practice_from, text_of, walk_on,
-  windows_where,
-}
+import ./tabs { at_receipt, browse, come_back_to, open_quietly, practice_from, text_of, walk_on }
 
 with test_tabs
 

@@ -1,4 +1,4 @@
-import test_tabs { becomes_true, css, open_tab, wait }
+import test_tabs { becomes_true, css, wait }
 import ./tabs { browse, finish_day, open_quietly, text_of }
 
 with test_tabs

@@ -1,9 +1,8 @@
 // The receipt. It has every trade's sum, so that the final purse can be checked by hand.
-import ./coin_art { CoinIcon }
-import ./coins { Purse, opening_purse }
+import ./coins { opening_purse }
 import ./game
 import ./loop_art { LoopArt }
-import ./market { Trade, visit_text }
+import ./market { Trade }
 import ./paper { Balance, Nothing, Paper, TradeLine }
 import ./practice_buttons { PracticeFrom }
 import ./receipt { Loop, Receipt }

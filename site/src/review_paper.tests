@@ -1,4 +1,4 @@
-import test_tabs { BrowserTab, css, wait }
+import test_tabs { css, wait }
 import ./tabs { at_receipt, browse, finish_day, going_over, is_in_view, text_of, windows_where }
 
 with test_tabs
